@@ -1,0 +1,30 @@
+// A slot's month and its count of articles, packed into 32 bits.
+import time { YearMonth }
+
+// Consecutive months have consecutive numbers. None has 0, which marks a slot that was never used.
+pub type Month = u32 where 1 <= it <= 120_000
+
+// A month's number takes 17 bits, which leaves 15 for the count.
+const count_bits = 15
+pub const max_count = (1 << count_bits) - 1
+pub type Count = Int where 0 <= it <= max_count
+
+pub type Stamp { bits: u32 }
+
+pub fn month_number(month: YearMonth) -> Month { u32(month.year * 12 + month.month) }
+
+pub fn Stamp.unused() -> Stamp { Stamp { bits: 0 } }
+
+pub fn Stamp.new(month: Month, count: Count) -> Stamp {
+  Stamp { bits: (month << count_bits) + u32(count) }
+}
+
+pub fn Stamp.month(self) -> u32 { @bits >> count_bits }
+
+pub fn Stamp.count(self) -> Count { Int(@bits & max_count) }
+
+// How many articles a request in this month would wipe out by taking the slot. 0 means it's empty.
+//
+// Next month's slots count, so that a request that's late across midnight doesn't take one for
+// empty. Any later month came from a wrong clock, and mustn't hold its slot for years.
+pub fn Stamp.weight(self, month: Month) -> Count { @count() * Int(@month() -% month <= 1) }

@@ -23,6 +23,13 @@ pub fn Stamp.month(self) -> u32 { @bits >> count_bits }
 
 pub fn Stamp.count(self) -> Count { Int(@bits & max_count) }
 
+// Returns this stamp with one more article, if there was a charge.
+pub fn Stamp.counting(self, is_charged: Bool) -> Stamp {
+  require @count() + Int(is_charged) <= max_count
+
+  Stamp { bits: @bits + u32(is_charged) }
+}
+
 // How many articles a request in this month would wipe out by taking the slot. 0 means it's empty.
 //
 // Next month's slots count, so that a request that's late across midnight doesn't take one for

@@ -1,0 +1,32 @@
+// Turns a reader into two buckets, and an article into a fingerprint.
+//
+// The hash is fast rather than cryptographic. Whoever works it out can only win free articles, as
+// they could by clearing a cookie, and can't slow a request down or get anyone blocked.
+import ./bucket { Fingerprint }
+
+// Where a reader may be kept. One bucket is in each half of the table, so they always differ.
+pub data Home { left: Size, right: Size }
+
+pub fn home(secret: u64, reader: u64, bucket_count: Size) -> Home {
+  require bucket_count >= 2
+
+  hash = mix(secret ^ reader)
+  half = bucket_count / 2
+  Home { left: scale(hash, half), right: half + scale(hash.rotate_left(32), half) }
+}
+
+// The reader is mixed in, so two articles that collide for one reader don't for the others.
+pub fn fingerprint(secret: u64, reader: u64, article: u64) -> Fingerprint {
+  u16(mix(mix(secret ^ reader) ^ article) >> 48)
+}
+
+// Maps a hash evenly onto 0..size, by its high bits and without dividing.
+fn scale(hash: u64, size: Size) -> Size { Int(hash.mul_high(u64(size))) }
+
+// The finalizer of SplitMix64, in which every bit of the input affects every bit of the result.
+fn mix(input: u64) -> u64 {
+  var x = input
+  x = (x ^ (x >> 30)) *% 0xbf58_476d_1ce4_e5b9
+  x = (x ^ (x >> 27)) *% 0x94d0_49bb_1331_11eb
+  x ^ (x >> 31)
+}

@@ -1,0 +1,27 @@
+// The first output of SplitMix64 for a seed of 0.
+expect mix(0x9e37_79b9_7f4a_7c15) == 0xe220_a839_7b1d_cdaf
+
+test "a reader has a bucket in each half" (secret: u64, reader: u64, extra: u32) {
+  half = Int(extra) + 1
+  buckets = home(secret, reader, 2 * half)
+  expect buckets.left < half <= buckets.right < 2 * half
+}
+
+test "ids in a pattern are spread evenly over every pair of buckets" {
+  shift = each(0, 16, 32, 48)
+  var pairs = [0; 64]
+  for n in 0..25_600 {
+    buckets = home(0, u64(n) << shift, 16)
+    pairs[buckets.left * 8 + buckets.right - 8] += 1
+  }
+
+  // That's five standard deviations on either side of 400.
+  expect pairs.all(count => 300 <= count <= 500)
+}
+
+test "two articles that collide for one reader don't for another, or under another secret" {
+  var twin: u64 = 1
+  while fingerprint(0, 7, twin) != fingerprint(0, 7, 0) { twin += 1 }
+  expect fingerprint(0, 8, twin) != fingerprint(0, 8, 0)
+  expect fingerprint(1, 7, twin) != fingerprint(1, 7, 0)
+}

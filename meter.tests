@@ -1,0 +1,101 @@
+const december = YearMonth { year: 2026, month: 12 }
+const january = YearMonth { year: 2027, month: 1 }
+const ann = Reader(1)
+const bob = Reader(2)
+const blocked = Decision { is_allowed: false, remaining: 0 }
+
+fn allowed(remaining: Size) -> Decision { Decision { is_allowed: true, remaining } }
+
+// With only two buckets, all readers compete for the same eight slots.
+fn tiny() -> Meter<3> { Meter<3>.new(8, 0) }
+
+// Opens the articles from 1 to `count`.
+fn Meter.read<allowance>(edit self, reader: Reader, count: Size, month: YearMonth) {
+  for id in 1..=count { expect @open(reader, Article(u64(id)), month).is_allowed }
+}
+
+test "a reader gets three articles, and can reread them after being blocked" {
+  var meter = tiny()
+  expect meter.remaining(ann, january) == 3
+  expect meter.open(ann, Article(1), january) == allowed(2)
+  expect meter.open(ann, Article(1), january) == allowed(2)
+  expect meter.open(ann, Article(2), january) == allowed(1)
+  expect meter.open(ann, Article(3), january) == allowed(0)
+  expect meter.open(ann, Article(4), january) == blocked
+  expect meter.open(ann, Article(each(1, 2, 3)), january) == allowed(0)
+  expect meter.remaining(ann, january) == 0
+  expect meter.open(bob, Article(4), january) == allowed(2)
+}
+
+test "an allowance of one is spent by the first article" {
+  var meter = Meter<1>.new(1, 0)
+  expect meter.open(ann, Article(1), january) == allowed(0)
+  expect meter.open(ann, Article(2), january) == blocked
+  expect meter.open(ann, Article(1), january) == allowed(0)
+}
+
+test "ids of 0 in the first month aren't mistaken for an unused slot" {
+  var meter = tiny()
+  first = YearMonth { year: 0, month: 1 }
+  expect meter.open(Reader(0), Article(0), first) == allowed(2)
+  expect meter.open(Reader(0), Article(1), first) == allowed(1)
+}
+
+test "slots are rounded up to whole pairs of buckets" {
+  (slots, buckets) = each((1, 2), (8, 2), (9, 4), (1000, 250))
+  expect Meter<3>.new(slots, 0).buckets.size == buckets
+}
+
+test "a new month brings a whole allowance, and last month's articles cost a credit again" {
+  var meter = tiny()
+  meter.read(ann, 3, december)
+  expect meter.remaining(ann, january) == 3
+  expect meter.open(ann, Article(1), january) == allowed(2)
+}
+
+test "last month's slots are taken before anyone is evicted" {
+  var meter = tiny()
+  for id in 0..8 { meter.read(Reader(u64(id)), 3, december) }
+  for id in 10..18 { meter.read(Reader(u64(id)), 1, january) }
+  expect every id in 10..18 { meter.remaining(Reader(u64(id)), january) == 2 }
+}
+
+test "the reader with the fewest articles gives way, and starts again" {
+  var meter = tiny()
+  lightest = each(0..8)
+  for id in 0..8 {
+    meter.read(Reader(u64(id)), if id == lightest { 2 } else { 3 }, january)
+  }
+
+  expect meter.open(Reader(99), Article(1), january) == allowed(2)
+  expect meter.remaining(Reader(99), january) == 2
+  for id in 0..8 {
+    expect meter.remaining(Reader(u64(id)), january) == if id == lightest { 3 } else { 0 }
+  }
+}
+
+test "articles that collide share a credit" {
+  var meter = tiny()
+  var twin: u64 = 2
+  while hashing.fingerprint(0, u64(ann), twin) != hashing.fingerprint(0, u64(ann), 1) { twin += 1 }
+  meter.read(ann, 3, january)
+  expect meter.open(ann, Article(twin), january) == allowed(0)
+}
+
+test "a request that's late across midnight leaves the new month's counts alone" {
+  var meter = tiny()
+  meter.read(ann, 2, january)
+  expect meter.open(ann, Article(9), december) == allowed(2)
+  expect meter.open(bob, Article(9), december) == allowed(2)
+  expect meter.remaining(ann, january) == 1
+}
+
+test "a clock that was years ahead blocks nobody, and holds no slots" {
+  var meter = tiny()
+  for id in 0..8 {
+    meter.read(Reader(u64(id)), 3, YearMonth { year: 9999, month: 12 })
+  }
+
+  for id in 0..8 { meter.read(Reader(u64(id)), 1, january) }
+  expect every id in 0..8 { meter.remaining(Reader(u64(id)), january) == 2 }
+}

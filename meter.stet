@@ -54,6 +54,7 @@ pub simd fn Meter.open<allowance>(
 ) -> Decision {
   now = month_number(month)
   home = @home(reader)
+  @prefetch_buckets(home)  // A bucket can span cache lines that the search doesn't read.
   fingerprint = hashing.fingerprint(@secret, u64(reader), u64(article))
   if @find(home, reader, now) is some(place) {
     return @buckets[place.bucket].open(place.slot, fingerprint)
@@ -67,6 +68,15 @@ pub simd fn Meter.open<allowance>(
 pub fn Meter.remaining<allowance>(self, reader: Reader, month: YearMonth) -> Size {
   place = @find(@home(reader), reader, month_number(month)) else return allowance
   @buckets[place.bucket].remaining(place.slot)
+}
+
+// Starts loading a reader's buckets, and changes no answer. In a table that's larger than the
+// cache, call it a little before `open`, such as for the request that's eight ahead in a queue.
+pub fn Meter.prefetch<allowance>(self, reader: Reader) { @prefetch_buckets(@home(reader)) }
+
+inline fn Meter.prefetch_buckets<allowance>(self, home: Home) {
+  @buckets.prefetch(home.left)
+  @buckets.prefetch(home.right)
 }
 
 inline fn Meter.home<allowance>(self, reader: Reader) -> Home {
@@ -88,10 +98,10 @@ inline fn Meter.find<allowance>(self, home: Home, reader: Reader, month: Month) 
 // Each slot's position goes below its weight in one number, so a minimum picks it with no branch.
 // Positions alternate between the buckets, which sends a newcomer to the emptier of the two.
 inline fn Meter.lightest<allowance>(self, home: Home, month: Month) -> Place {
-  var best = Int.max_value()
+  var best = u32.max_value()
   for slot in 0..slots_per_bucket {
-    left = @buckets[home.left].weight(slot, month) * choices + 2 * slot
-    right = @buckets[home.right].weight(slot, month) * choices + 2 * slot + 1
+    left = u32(@buckets[home.left].weight(slot, month)) * choices + 2 * u32(slot)
+    right = u32(@buckets[home.right].weight(slot, month)) * choices + 2 * u32(slot) + 1
     best = min(best, min(left, right))
   }
 

@@ -20,9 +20,15 @@ fn traffic(readers: Size) -> List<Request> {
 }
 
 // Returns how many requests were blocked.
-fn serve(edit free: Meter<allowance>, requests: [Request], month: YearMonth) -> Int {
+fn serve(
+  edit free: Meter<allowance>,
+  requests: [Request],
+  month: YearMonth,
+  looks_ahead: Bool,
+) -> Int {
   var blocked = 0
-  for request in requests {
+  for at, request in requests {
+    if looks_ahead and requests.get(at + 8) is some(later) { free.prefetch(later.reader) }
     blocked += Int(not free.open(request.reader, request.article, month).is_allowed)
   }
 
@@ -30,12 +36,12 @@ fn serve(edit free: Meter<allowance>, requests: [Request], month: YearMonth) -> 
 }
 
 // Runs a year, so that all months but the first find the table full of old slots.
-fn nanoseconds_per_request(slots: Size) -> F64 {
+fn nanoseconds_per_request(slots: Size, looks_ahead: Bool) -> F64 {
   var free = Meter<allowance>.new(slots, secret: 1)
   requests = traffic(slots.ceil_div(2))
   start = Clock.monotonic()
   for month in 1..=12 {
-    _ = serve(edit free, requests, YearMonth { year: 2027, month })
+    _ = serve(edit free, requests, YearMonth { year: 2027, month }, looks_ahead)
   }
 
   F64((Clock.monotonic() - start).micros()) * 1000.0 / F64(12 * requests.size)
@@ -65,7 +71,9 @@ fn main() -> u8 {
     return 2
   }
 
-  Console.print("{nanoseconds_per_request(slots).to_fixed(1)} ns a request")
+  plain = nanoseconds_per_request(slots, looks_ahead: false)
+  prefetched = nanoseconds_per_request(slots, looks_ahead: true)
+  Console.print("{plain.to_fixed(1)} ns a request, or {prefetched.to_fixed(1)} with prefetch")
   for percent_full in [50, 75, 90, 100, 200] {
     evicted = percent_evicted(slots, (slots * percent_full).ceil_div(100))
     Console.print("{percent_full}% full: {evicted.to_fixed(4)}% of readers evicted")

@@ -16,6 +16,7 @@ pub type Bucket<allowance> {
   // A row's spare items repeat its first, so a search can read the whole row and ignore the count.
   fingerprints: [[Fingerprint; allowance]; slots_per_bucket],
 }
+  claim every slot in 0..slots_per_bucket { @stamps[slot].count() <= allowance }
 
 pub fn Bucket.unused<allowance>() -> Bucket<allowance> {
   Bucket {

@@ -9,6 +9,7 @@ pub data Home { left: Size, right: Size }
 
 pub fn home(secret: u64, reader: u64, bucket_count: Size) -> Home {
   require bucket_count >= 2
+  claim result.left < result.right < bucket_count
 
   hash = mix(secret ^ reader)
   half = bucket_count / 2
@@ -21,7 +22,12 @@ pub fn fingerprint(secret: u64, reader: u64, article: u64) -> Fingerprint {
 }
 
 // Maps a hash evenly onto 0..size, by its high bits and without dividing.
-fn scale(hash: u64, size: Size) -> Size { Int(hash.mul_high(u64(size))) }
+fn scale(hash: u64, size: Size) -> Size {
+  require size >= 1
+  claim result < size
+
+  Int(hash.mul_high(u64(size)))
+}
 
 // The finalizer of SplitMix64, in which every bit of the input affects every bit of the result.
 fn mix(input: u64) -> u64 {

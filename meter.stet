@@ -9,6 +9,8 @@
 
 pub module
 
+must not panic
+
 import time { YearMonth }
 import ./bucket { Bucket, Slot, slots_per_bucket }
 import ./hashing { Home }
@@ -52,6 +54,17 @@ pub simd fn Meter.open<allowance>(
   article: Article,
   month: YearMonth,
 ) -> Decision {
+  claim never allocates
+  claim never frees
+  claim terminates
+
+  // No other bucket changes.
+  spec own = (old self).home(reader)
+  claim @secret == old @secret and @buckets.size == old @buckets.size
+  claim every at, bucket in old @buckets {
+    at == own.left or at == own.right or @buckets[at] == bucket
+  }
+
   now = month_number(month)
   home = @home(reader)
   @prefetch_buckets(home)  // A bucket can span cache lines that the search doesn't read.

@@ -17,8 +17,26 @@ pub type Bucket<allowance> {
   fingerprints: [[Fingerprint; allowance]; slots_per_bucket],
 }
   claim every slot in 0..slots_per_bucket { @stamps[slot].count() <= allowance }
+  claim every slot in 0..slots_per_bucket {
+    (@stamps[slot].count() == 0) == (@stamps[slot].month() == 0)
+  }
+  claim every slot in 0..slots_per_bucket {
+    every at in @stamps[slot].count()..allowance {
+      @fingerprints[slot][at] == @fingerprints[slot][0]
+    }
+  }
+  // No reader has two slots for one month.
+  claim every a in 0..slots_per_bucket {
+    every b in 0..a {
+      @readers[a] != @readers[b]
+        or @stamps[a].month() != @stamps[b].month()
+        or @stamps[a].month() == 0
+    }
+  }
 
 pub fn Bucket.unused<allowance>() -> Bucket<allowance> {
+  claim every reader: u64, month: Month { result.paid(reader, month).is_empty() }
+
   Bucket {
     readers: [0; slots_per_bucket],
     stamps: [Stamp.unused(); slots_per_bucket],
@@ -28,6 +46,13 @@ pub fn Bucket.unused<allowance>() -> Bucket<allowance> {
 
 // Returns a mask with a bit for each slot, which is set if it's this reader's for this month.
 pub inline fn Bucket.matches<allowance>(self, reader: u64, month: Month) -> u32 {
+  claim result < 1 << slots_per_bucket
+  claim every slot in 0..slots_per_bucket {
+    (((result >> slot) & 1) == 1) == @holds(slot, reader, month)
+  }
+
+  claim (result == 0) == @paid(reader, month).is_empty()
+
   var mask: u32 = 0
   for slot in 0..slots_per_bucket {
     is_match = (@readers[slot] == reader) & (@stamps[slot].month() == month)
@@ -52,6 +77,19 @@ pub inline fn Bucket.start<allowance>(
   article: Fingerprint,
 ) -> Decision {
   require 1 <= allowance <= max_count
+  proved require @paid(reader, month).is_empty()
+  claim result == Decision { is_allowed: true, remaining: allowance - 1 }
+  claim @paid(reader, month) == [article]
+  claim every other: u64, its_month: Month {
+    if other != reader or its_month != month {
+      @paid(other, its_month)
+        == if (old self).holds(slot, other, its_month) {
+          []
+        } else {
+          (old self).paid(other, its_month)
+        }
+    }
+  }
 
   @readers[slot] = reader
   @stamps[slot] = Stamp.new(month, 1)
@@ -63,6 +101,20 @@ pub inline fn Bucket.start<allowance>(
 // be a reread, a charge or a refusal, so all three run the same code, with no branch.
 pub inline fn Bucket.open<allowance>(edit self, slot: Slot, article: Fingerprint) -> Decision {
   require 1 <= allowance <= max_count
+  proved require not @paid_in(slot).is_empty()
+  spec before = (old self).paid_in(slot)
+  claim result.is_allowed == (before.has(article) or before.size < allowance)
+  claim @paid_in(slot)
+    == if result.is_allowed and not before.has(article) { before + [article] } else { before }
+  claim result.remaining == allowance - @paid_in(slot).size
+  claim every reader: u64, month: Month {
+    @paid(reader, month)
+      == if (old self).holds(slot, reader, month) {
+        @paid_in(slot)
+      } else {
+        (old self).paid(reader, month)
+      }
+  }
 
   edit row = @fingerprints[slot]
   var is_reread = false
@@ -74,4 +126,31 @@ pub inline fn Bucket.open<allowance>(edit self, slot: Slot, article: Fingerprint
   row[next] = if is_charged { article } else { row[next] }
   @stamps[slot] = @stamps[slot].counting(is_charged)
   Decision { is_allowed: is_reread | is_charged, remaining: @remaining(slot) }
+}
+
+// The claims above are written in terms of these definitions, which are never compiled.
+
+pub spec fn Bucket.holds<allowance>(self, slot: Slot, reader: u64, month: Month) -> Bool {
+  @readers[slot] == reader and @stamps[slot].month() == month
+}
+
+// The fingerprints that a slot's reader was charged for, in order.
+pub spec fn Bucket.paid_in<allowance>(self, slot: Slot) -> [Fingerprint] {
+  @fingerprints[slot][..@stamps[slot].count()]
+}
+
+// The same for a reader and a month. It's empty if they have no slot here.
+pub spec fn Bucket.paid<allowance>(self, reader: u64, month: Month) -> [Fingerprint] {
+  claim result.size <= allowance
+  claim every slot in 0..slots_per_bucket {
+    if @holds(slot, reader, month) { result == @paid_in(slot) and result.size > 0 }
+  }
+
+  claim result.is_empty() or any slot in 0..slots_per_bucket { @holds(slot, reader, month) }
+
+  if @holds(0, reader, month) { return @paid_in(0) }
+  if @holds(1, reader, month) { return @paid_in(1) }
+  if @holds(2, reader, month) { return @paid_in(2) }
+  if @holds(3, reader, month) { return @paid_in(3) }
+  []
 }

@@ -12,7 +12,7 @@ pub module
 must not panic
 
 import time { YearMonth }
-import ./bucket { Bucket, Slot, slots_per_bucket }
+import ./bucket { Bucket, Fingerprint, Slot, slots_per_bucket }
 import ./hashing { Home }
 import ./stamp { Month, month_number }
 
@@ -31,6 +31,12 @@ pub const max_allowance = stamp.max_count
 // that was made by accident would be slow, and would lose what it counted.
 pub unique type Meter<allowance> { buckets: List<Bucket<allowance>>, secret: u64 }
   where buckets.size >= 2 and 1 <= allowance <= max_allowance
+  // No reader has a slot in both of their buckets for one month.
+  claim every reader: u64, month: Month {
+    home = hashing.home(@secret, reader, @buckets.size)
+    @buckets[home.left].paid(reader, month).is_empty()
+      or @buckets[home.right].paid(reader, month).is_empty()
+  }
 
 type Place { bucket: Size, slot: Slot }
 
@@ -42,6 +48,7 @@ const choices = 2 * slots_per_bucket
 // `secret` at random, so that readers can't predict which articles collide.
 pub fn Meter.new<allowance>(slots: Size, secret: u64) -> Meter<allowance> {
   require slots >= 1, 1 <= allowance <= max_allowance
+  claim every reader: Reader, month: YearMonth { result.paid(reader, month).is_empty() }
 
   Meter { buckets: List.filled(2 * slots.ceil_div(choices), Bucket<allowance>.unused()), secret }
 }
@@ -54,12 +61,40 @@ pub simd fn Meter.open<allowance>(
   article: Article,
   month: YearMonth,
 ) -> Decision {
+  spec before = (old self).paid(reader, month)
+  spec mark = (old self).fingerprint(reader, article)
+
+  // A reread is free, and a new article takes one credit if there's one left.
+  claim result.is_allowed == (before.has(mark) or before.size < allowance)
+  claim @paid(reader, month)
+    == if result.is_allowed and not before.has(mark) { before + [mark] } else { before }
+  claim result.remaining == allowance - @paid(reader, month).size
+
+  // Any other record stays as it was, unless a newcomer takes its slot.
+  claim every other: Reader, its_month: YearMonth {
+    (other == reader and its_month == month)
+      or @paid(other, its_month) == (old self).paid(other, its_month)
+      or (before.is_empty() and @paid(other, its_month).is_empty())
+  }
+
+  // Whoever is evicted had no more articles than anyone in either bucket, so neither had room.
+  spec own = (old self).home(reader)
+  claim every other: Reader, its_month: YearMonth {
+    lost = (old self).paid(other, its_month).size
+    if 0 <= month_number(its_month) - month_number(month) <= 1
+        and @paid(other, its_month).size < lost {
+      every slot in 0..slots_per_bucket {
+        lost <= (old @buckets)[own.left].weight(slot, month_number(month))
+          and lost <= (old @buckets)[own.right].weight(slot, month_number(month))
+      }
+    }
+  }
+
   claim never allocates
   claim never frees
   claim terminates
 
   // No other bucket changes.
-  spec own = (old self).home(reader)
   claim @secret == old @secret and @buckets.size == old @buckets.size
   claim every at, bucket in old @buckets {
     at == own.left or at == own.right or @buckets[at] == bucket
@@ -68,7 +103,7 @@ pub simd fn Meter.open<allowance>(
   now = month_number(month)
   home = @home(reader)
   @prefetch_buckets(home)  // A bucket can span cache lines that the search doesn't read.
-  fingerprint = hashing.fingerprint(@secret, u64(reader), u64(article))
+  fingerprint = @fingerprint(reader, article)
   if @find(home, reader, now) is some(place) {
     return @buckets[place.bucket].open(place.slot, fingerprint)
   }
@@ -79,6 +114,8 @@ pub simd fn Meter.open<allowance>(
 
 // How many credits a reader has left in a month. Asking doesn't take a slot or a credit.
 pub fn Meter.remaining<allowance>(self, reader: Reader, month: YearMonth) -> Size {
+  claim result == allowance - @paid(reader, month).size
+
   place = @find(@home(reader), reader, month_number(month)) else return allowance
   @buckets[place.bucket].remaining(place.slot)
 }
@@ -96,8 +133,21 @@ inline fn Meter.home<allowance>(self, reader: Reader) -> Home {
   hashing.home(@secret, u64(reader), @buckets.size)
 }
 
+inline fn Meter.fingerprint<allowance>(self, reader: Reader, article: Article) -> Fingerprint {
+  hashing.fingerprint(@secret, u64(reader), u64(article))
+}
+
 // Searches both buckets before it branches, so that their cache misses overlap.
 inline fn Meter.find<allowance>(self, home: Home, reader: Reader, month: Month) -> Place? {
+  proved require home == @home(reader)
+  claim (result is none)
+    == (@buckets[home.left].paid(u64(reader), month).is_empty()
+      and @buckets[home.right].paid(u64(reader), month).is_empty())
+  claim if result is some(place) {
+    (place.bucket == home.left or place.bucket == home.right)
+      and @buckets[place.bucket].holds(place.slot, u64(reader), month)
+  }
+
   left = @buckets[home.left].matches(u64(reader), month)
   right = @buckets[home.right].matches(u64(reader), month)
   mask = left | (right << slots_per_bucket)
@@ -111,6 +161,14 @@ inline fn Meter.find<allowance>(self, home: Home, reader: Reader, month: Month) 
 // Each slot's position goes below its weight in one number, so a minimum picks it with no branch.
 // Positions alternate between the buckets, which sends a newcomer to the emptier of the two.
 inline fn Meter.lightest<allowance>(self, home: Home, month: Month) -> Place {
+  proved require home.left < home.right < @buckets.size
+  claim result.bucket == home.left or result.bucket == home.right
+  claim every slot in 0..slots_per_bucket {
+    weight = @buckets[result.bucket].weight(result.slot, month)
+    weight <= @buckets[home.left].weight(slot, month)
+      and weight <= @buckets[home.right].weight(slot, month)
+  }
+
   var best = u32.max_value()
   for slot in 0..slots_per_bucket {
     left = u32(@buckets[home.left].weight(slot, month)) * choices + 2 * u32(slot)
@@ -120,4 +178,13 @@ inline fn Meter.lightest<allowance>(self, home: Home, month: Month) -> Place {
 
   position = best % choices
   Place { bucket: if position % 2 == 0 { home.left } else { home.right }, slot: position / 2 }
+}
+
+// The claims above are written in terms of these definitions, which are never compiled.
+
+// The fingerprints that the meter remembers charging a reader for in a month, in order.
+pub spec fn Meter.paid<allowance>(self, reader: Reader, month: YearMonth) -> [Fingerprint] {
+  home = @home(reader)
+  left = @buckets[home.left].paid(u64(reader), month_number(month))
+  if left.is_empty() { @buckets[home.right].paid(u64(reader), month_number(month)) } else { left }
 }

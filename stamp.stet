@@ -11,11 +11,17 @@ pub type Count = Int where 0 <= it <= max_count
 
 pub type Stamp { bits: u32 }
 
-pub fn month_number(month: YearMonth) -> Month { u32(month.year * 12 + month.month) }
+pub fn month_number(month: YearMonth) -> Month {
+  claim result == month.year * 12 + month.month
+
+  u32(month.year * 12 + month.month)
+}
 
 pub fn Stamp.unused() -> Stamp { Stamp { bits: 0 } }
 
 pub fn Stamp.new(month: Month, count: Count) -> Stamp {
+  claim result.month() == month and result.count() == count
+
   Stamp { bits: (month << count_bits) + u32(count) }
 }
 
@@ -26,6 +32,7 @@ pub fn Stamp.count(self) -> Count { Int(@bits & max_count) }
 // Returns this stamp with one more article, if there was a charge.
 pub fn Stamp.counting(self, is_charged: Bool) -> Stamp {
   require @count() + Int(is_charged) <= max_count
+  claim result.month() == @month() and result.count() == @count() + Int(is_charged)
 
   Stamp { bits: @bits + u32(is_charged) }
 }
@@ -34,4 +41,8 @@ pub fn Stamp.counting(self, is_charged: Bool) -> Stamp {
 //
 // Next month's slots count, so that a request that's late across midnight doesn't take one for
 // empty. Any later month came from a wrong clock, and mustn't hold its slot for years.
-pub fn Stamp.weight(self, month: Month) -> Count { @count() * Int(@month() -% month <= 1) }
+pub fn Stamp.weight(self, month: Month) -> Count {
+  claim result == if month <= @month() <= month + 1 { @count() } else { 0 }
+
+  @count() * Int(@month() -% month <= 1)
+}

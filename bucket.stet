@@ -63,6 +63,8 @@ pub inline fn Bucket.matches<allowance>(self, reader: u64, month: Month) -> u32 
 }
 
 pub fn Bucket.weight<allowance>(self, slot: Slot, month: Month) -> Count {
+  claim result == if month <= @stamps[slot].month() <= month + 1 { @paid_in(slot).size } else { 0 }
+
   @stamps[slot].weight(month)
 }
 

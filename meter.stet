@@ -133,7 +133,11 @@ inline fn Meter.home<allowance>(self, reader: Reader) -> Home {
   hashing.home(@secret, u64(reader), @buckets.size)
 }
 
-inline fn Meter.fingerprint<allowance>(self, reader: Reader, article: Article) -> Fingerprint {
+internal inline fn Meter.fingerprint<allowance>(
+  self,
+  reader: Reader,
+  article: Article,
+) -> Fingerprint {
   hashing.fingerprint(@secret, u64(reader), u64(article))
 }
 

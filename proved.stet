@@ -1,0 +1,82 @@
+// Rules about a whole history of requests. Each function makes the real calls and returns whether
+// its rule held, and is proved to return true. The package's users can't import this file.
+import time { YearMonth }
+import ./meter { Article, Meter, Reader, max_allowance }
+
+pub data Request { reader: Reader, article: Article, month: YearMonth }
+
+// After any history, a reader has at least the credits that an exact count of their articles would
+// leave, and is blocked only if they've been given their whole allowance in that month.
+pub fn nobody_is_blocked_early<allowance>(
+  slots: Size,
+  secret: u64,
+  history: [Request],
+  reader: Reader,
+  article: Article,
+  month: YearMonth,
+) -> Bool {
+  require slots >= 1, 1 <= allowance <= max_allowance
+  claim result
+
+  var free = Meter<allowance>.new(slots, secret), given = List<Article>()
+  for request in history {
+    // Each credit that's gone was spent on a different article that this reader was given.
+    invariant free.paid(reader, month).all_distinct(mark => mark)
+    invariant every mark in free.paid(reader, month) {
+      any each in given { free.fingerprint(reader, each) == mark }
+    }
+
+    decision = free.open(request.reader, request.article, request.month)
+    is_theirs = request.reader == reader and request.month == month
+    if is_theirs and decision.is_allowed and not given.has(request.article) {
+      given.push(request.article)
+    }
+  }
+
+  proof pigeonhole(
+    free.paid(reader, month),
+    mark => mark,
+    given.map(each => free.fingerprint(reader, each)),
+  )
+  has_enough = free.remaining(reader, month) >= allowance - given.size
+  decision = free.open(reader, article, month)
+  has_enough and (decision.is_allowed or given.size >= allowance)
+}
+
+// An article that was allowed can be opened again at no cost, whatever happens in between, unless
+// the reader loses their slot.
+pub fn rereading_is_free<allowance>(
+  edit free: Meter<allowance>,
+  first: Request,
+  between: [Request],
+) -> Bool {
+  claim result
+
+  Request { reader, article, month } = first
+  if not free.open(reader, article, month).is_allowed { return true }
+  for request in between {
+    invariant free.paid(reader, month).has(free.fingerprint(reader, article))
+
+    _ = free.open(request.reader, request.article, request.month)
+    was_evicted = free.remaining(reader, month) == allowance
+    if was_evicted { return true }
+  }
+
+  before = free.remaining(reader, month)
+  decision = free.open(reader, article, month)
+  decision.is_allowed and decision.remaining == before
+}
+
+// Generic code is proved at allowances of 1, 3 and 16, and at those that it's called with. These
+// are the other common ones.
+pub fn hold_at_five_and_ten(slots: Size, secret: u64, history: [Request], last: Request) -> Bool {
+  require slots >= 1
+  claim result
+
+  Request { reader, article, month } = last
+  var five = Meter<5>.new(slots, secret), ten = Meter<10>.new(slots, secret)
+  nobody_is_blocked_early<5>(slots, secret, history, reader, article, month)
+    and nobody_is_blocked_early<10>(slots, secret, history, reader, article, month)
+    and rereading_is_free(edit five, last, history)
+    and rereading_is_free(edit ten, last, history)
+}

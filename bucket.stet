@@ -16,7 +16,9 @@ pub type Bucket<allowance> {
   // A row's spare items repeat its first, so a search can read the whole row and ignore the count.
   fingerprints: [[Fingerprint; allowance]; slots_per_bucket],
 }
-  claim every slot in 0..slots_per_bucket { @stamps[slot].count() <= allowance }
+  // This is a `where`, so that an importer's release rules out panics at its own allowance without
+  // having to prove the claims again.
+  where every slot in 0..slots_per_bucket { stamps[slot].count() <= allowance }
   claim every slot in 0..slots_per_bucket {
     (@stamps[slot].count() == 0) == (@stamps[slot].month() == 0)
   }

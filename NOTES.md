@@ -11,3 +11,9 @@
 4. The count is honest: a new article costs one credit at most, and while the meter remembers me I can't spend more than my allowance.
 5. I'm forgotten only when both of a newcomer's buckets are full, and nobody in them has read fewer articles than I have.
 6. A request touches only its reader's two buckets, allocates nothing and can't crash the program.
+
+## Other rules
+- A request is counted in the month that it names. One that arrives late across midnight doesn't spend or reset the new month's credits. If its own month's slot has been reused by then, it starts that month again.
+- Next month's slots count as occupied. Slots from any later month count as empty, so a clock that was once far ahead doesn't fill the table.
+- A blocked request changes nothing, and the article isn't remembered.
+- A newcomer always gets a slot, even if everyone in both buckets has read more. Among equals, the slot's position decides who gives way, and not its age.

@@ -99,3 +99,12 @@ test "a clock that was years ahead blocks nobody, and holds no slots" {
   for id in 0..8 { meter.read(Reader(u64(id)), 1, january) }
   expect every id in 0..8 { meter.remaining(Reader(u64(id)), january) == 2 }
 }
+
+// This is the first open question in NOTES.md.
+test "an evicted reader gets a whole allowance again, and loses their free rereads" {
+  var meter = tiny()
+  expect meter.open(ann, Article(9), january) == allowed(2)
+  for id in 10..18 { meter.read(Reader(u64(id)), 2, january) }
+  meter.read(ann, 3, january)
+  expect meter.open(ann, Article(9), january) == blocked
+}

@@ -50,7 +50,9 @@ pub fn Meter.new<allowance>(slots: Size, secret: u64) -> Meter<allowance> {
   require slots >= 1, 1 <= allowance <= max_allowance
   claim every reader: Reader, month: YearMonth { result.paid(reader, month).is_empty() }
 
-  Meter { buckets: List.filled(2 * slots.ceil_div(choices), Bucket<allowance>.unused()), secret }
+  // `List.filled` would leave a table of zeros in small pages, where a request misses the TLB too.
+  buckets = List.filled_by(2 * slots.ceil_div(choices), _ => Bucket<allowance>.unused())
+  Meter { buckets, secret }
 }
 
 // Decides whether a reader may open an article, and charges a credit if it's new to them this

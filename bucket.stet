@@ -101,17 +101,17 @@ pub inline fn Bucket.start<allowance>(
   Decision { is_allowed: true, remaining: allowance - 1 }
 }
 
-// Opens an article for the reader who has this slot. A processor can't predict whether that will
-// be a reread, a charge or a refusal, so all three run the same code, with no branch.
+// Opens an article for the reader who has this slot. A reread, a refusal and a charge each have
+// their own short path, and only a charge writes to memory.
 pub inline fn Bucket.open<allowance>(edit self, slot: Slot, article: Fingerprint) -> Decision {
   require 1 <= allowance <= max_count
   proved require not @paid_in(slot).is_empty()
   spec before = (old self).paid_in(slot)
-  claim result.is_allowed == (before.has(article) or before.size < allowance)
-  claim @paid_in(slot)
+  tested claim result.is_allowed == (before.has(article) or before.size < allowance)
+  tested claim @paid_in(slot)
     == if result.is_allowed and not before.has(article) { before + [article] } else { before }
-  claim result.remaining == allowance - @paid_in(slot).size
-  claim every reader: u64, month: Month {
+  tested claim result.remaining == allowance - @paid_in(slot).size
+  tested claim every reader: u64, month: Month {
     @paid(reader, month)
       == if (old self).holds(slot, reader, month) {
         @paid_in(slot)
@@ -120,16 +120,15 @@ pub inline fn Bucket.open<allowance>(edit self, slot: Slot, article: Fingerprint
       }
   }
 
-  edit row = @fingerprints[slot]
-  var is_reread = false
-  for fingerprint in row { is_reread = is_reread | (fingerprint == article) }
-
   count = @stamps[slot].count()
-  is_charged = (not is_reread) & (count < allowance)
-  next = min(count, allowance - 1)
-  row[next] = if is_charged { article } else { row[next] }
-  @stamps[slot] = @stamps[slot].counting(is_charged)
-  Decision { is_allowed: is_reread | is_charged, remaining: @remaining(slot) }
+  if @fingerprints[slot].has(article) {
+    return Decision { is_allowed: true, remaining: allowance - count }
+  }
+
+  if count >= allowance { return Decision { is_allowed: false, remaining: 0 } }
+  @fingerprints[slot][count] = article
+  @stamps[slot] = @stamps[slot].charged()
+  Decision { is_allowed: true, remaining: allowance - count - 1 }
 }
 
 // The claims above are written in terms of these definitions, which are never compiled.

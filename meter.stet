@@ -57,7 +57,11 @@ pub fn Meter.new<allowance>(slots: Size, secret: u64) -> Meter<allowance> {
 
 // Decides whether a reader may open an article, and charges a credit if it's new to them this
 // month.
-pub simd fn Meter.open<allowance>(
+//
+// In a large table, most of the time goes in waiting for memory. The processor meanwhile runs ahead
+// into the caller's next requests and starts their loads, until it runs out of integer registers.
+// So what counts is how few instructions the likely path has, and inlining saves those of a call.
+pub inline fn Meter.open<allowance>(
   edit self,
   reader: Reader,
   article: Article,
@@ -67,13 +71,13 @@ pub simd fn Meter.open<allowance>(
   spec mark = (old self).fingerprint(reader, article)
 
   // A reread is free, and a new article takes one credit if there's one left.
-  claim result.is_allowed == (before.has(mark) or before.size < allowance)
-  claim @paid(reader, month)
+  tested claim result.is_allowed == (before.has(mark) or before.size < allowance)
+  tested claim @paid(reader, month)
     == if result.is_allowed and not before.has(mark) { before + [mark] } else { before }
-  claim result.remaining == allowance - @paid(reader, month).size
+  tested claim result.remaining == allowance - @paid(reader, month).size
 
   // Any other record stays as it was, unless a newcomer takes its slot.
-  claim every other: Reader, its_month: YearMonth {
+  tested claim every other: Reader, its_month: YearMonth {
     (other == reader and its_month == month)
       or @paid(other, its_month) == (old self).paid(other, its_month)
       or (before.is_empty() and @paid(other, its_month).is_empty())
@@ -81,7 +85,7 @@ pub simd fn Meter.open<allowance>(
 
   // Whoever is evicted had no more articles than anyone in either bucket, so neither had room.
   spec own = (old self).home(reader)
-  claim every other: Reader, its_month: YearMonth {
+  tested claim every other: Reader, its_month: YearMonth {
     lost = (old self).paid(other, its_month).size
     if 0 <= month_number(its_month) - month_number(month) <= 1
         and @paid(other, its_month).size < lost {
@@ -97,8 +101,8 @@ pub simd fn Meter.open<allowance>(
   claim terminates
 
   // No other bucket changes.
-  claim @secret == old @secret and @buckets.size == old @buckets.size
-  claim every at, bucket in old @buckets {
+  tested claim @secret == old @secret and @buckets.size == old @buckets.size
+  tested claim every at, bucket in old @buckets {
     at == own.left or at == own.right or @buckets[at] == bucket
   }
 
@@ -115,8 +119,8 @@ pub simd fn Meter.open<allowance>(
 }
 
 // How many credits a reader has left in a month. Asking doesn't take a slot or a credit.
-pub fn Meter.remaining<allowance>(self, reader: Reader, month: YearMonth) -> Size {
-  claim result == allowance - @paid(reader, month).size
+pub inline fn Meter.remaining<allowance>(self, reader: Reader, month: YearMonth) -> Size {
+  tested claim result == allowance - @paid(reader, month).size
 
   place = @find(@home(reader), reader, month_number(month)) else return allowance
   @buckets[place.bucket].remaining(place.slot)

@@ -9,7 +9,9 @@ const count_bits = 15
 pub const max_count = (1 << count_bits) - 1
 pub type Count = Int where 0 <= it <= max_count
 
-pub type Stamp { bits: u32 }
+// This isn't a record, because the compiler loads an array of records one field at a time, and it
+// loads an array of numbers as one vector.
+pub type Stamp = distinct u32
 
 pub fn month_number(month: YearMonth) -> Month {
   claim result == month.year * 12 + month.month
@@ -17,24 +19,24 @@ pub fn month_number(month: YearMonth) -> Month {
   u32(month.year * 12 + month.month)
 }
 
-pub fn Stamp.unused() -> Stamp { Stamp { bits: 0 } }
+pub fn Stamp.unused() -> Stamp { Stamp(0) }
 
 pub fn Stamp.new(month: Month, count: Count) -> Stamp {
   claim result.month() == month and result.count() == count
 
-  Stamp { bits: (month << count_bits) + u32(count) }
+  Stamp((month << count_bits) + u32(count))
 }
 
-pub fn Stamp.month(self) -> u32 { @bits >> count_bits }
+pub fn Stamp.month(self) -> u32 { u32(self) >> count_bits }
 
-pub fn Stamp.count(self) -> Count { Int(@bits & max_count) }
+pub fn Stamp.count(self) -> Count { Int(u32(self) & max_count) }
 
-// Returns this stamp with one more article, if there was a charge.
-pub fn Stamp.counting(self, is_charged: Bool) -> Stamp {
-  require @count() + Int(is_charged) <= max_count
-  claim result.month() == @month() and result.count() == @count() + Int(is_charged)
+// Returns this stamp with one more article.
+pub fn Stamp.charged(self) -> Stamp {
+  require @count() < max_count
+  claim result.month() == @month() and result.count() == @count() + 1
 
-  Stamp { bits: @bits + u32(is_charged) }
+  Stamp(u32(self) + 1)
 }
 
 // How many articles a request in this month would wipe out by taking the slot. 0 means it's empty.

@@ -64,6 +64,18 @@ pub inline fn Bucket.matches<allowance>(self, reader: u64, month: Month) -> u32 
   mask
 }
 
+// Returns the first slot that's empty in this month, or a number past the last if none is.
+pub inline fn Bucket.first_empty<allowance>(self, month: Month) -> Size {
+  tested claim if result < slots_per_bucket { @weight(result, month) == 0 }
+
+  var mask: u32 = 0
+  for slot in 0..slots_per_bucket {
+    mask |= if not @stamps[slot].is_occupied(month) { u32(1) << slot } else { 0 }
+  }
+
+  mask.trailing_zeros()
+}
+
 pub fn Bucket.weight<allowance>(self, slot: Slot, month: Month) -> Count {
   claim result == if month <= @stamps[slot].month() <= month + 1 { @paid_in(slot).size } else { 0 }
 

@@ -38,3 +38,15 @@ test "a slot matches only its own reader and month" (slot: Slot, reader: u64, mo
   expect every bit in 0..64 { bucket.matches(reader ^ (u64(1) << bit), month) == 0 }
   expect bucket.matches(reader, month % 120_000 + 1) == 0
 }
+
+test "the first empty slot may be one that expired" (stale: Slot) {
+  var bucket = Bucket<3>.unused()
+  for slot in 0..slots_per_bucket {
+    expect bucket.first_empty(january) == slot
+    _ = bucket.start(slot, u64(slot), january, 10)
+  }
+
+  expect bucket.first_empty(january) >= slots_per_bucket
+  _ = bucket.start(stale, 7, january - 1, 10)
+  expect bucket.first_empty(january) == stale
+}

@@ -11,6 +11,7 @@ pub module
 
 must not panic
 
+import hint
 import time { YearMonth }
 import ./bucket { Bucket, Fingerprint, Slot, slots_per_bucket }
 import ./hashing { Home }
@@ -114,7 +115,7 @@ pub inline fn Meter.open<allowance>(
     return @buckets[place.bucket].open(place.slot, fingerprint)
   }
 
-  place = @lightest(home, now)
+  place = @vacancy(home, now) else @lightest(home, now)
   @buckets[place.bucket].start(place.slot, u64(reader), now, fingerprint)
 }
 
@@ -166,10 +167,23 @@ inline fn Meter.find<allowance>(self, home: Home, reader: Reader, month: Month) 
   Place { bucket: if left != 0 { home.left } else { home.right }, slot: bit % slots_per_bucket }
 }
 
-// The slot for a newcomer: an empty one, or else the one with the fewest articles.
-//
-// Each slot's position goes below its weight in one number, so a minimum picks it with no branch.
-// Positions alternate between the buckets, which sends a newcomer to the emptier of the two.
+// The first empty slot in a reader's buckets. Slots alternate between the two in that order, which
+// sends a newcomer to the emptier one.
+inline fn Meter.vacancy<allowance>(self, home: Home, month: Month) -> Place? {
+  proved require home.left < home.right < @buckets.size
+  tested claim if result is some(place) {
+    (place.bucket == home.left or place.bucket == home.right)
+      and @buckets[place.bucket].weight(place.slot, month) == 0
+  }
+
+  left = @buckets[home.left].first_empty(month)
+  right = @buckets[home.right].first_empty(month)
+  slot = try Slot.of(min(left, right))
+  Place { bucket: if left <= right { home.left } else { home.right }, slot }
+}
+
+// The slot with the fewest articles, and among equals the first in that same order. Each slot's
+// position goes below its weight in one number, so a minimum picks it with no branch.
 inline fn Meter.lightest<allowance>(self, home: Home, month: Month) -> Place {
   proved require home.left < home.right < @buckets.size
   claim result.bucket == home.left or result.bucket == home.right
@@ -179,6 +193,7 @@ inline fn Meter.lightest<allowance>(self, home: Home, month: Month) -> Place {
       and weight <= @buckets[home.right].weight(slot, month)
   }
 
+  hint.cold_path()  // It's rare for both buckets to be full.
   var best = u32.max_value()
   for slot in 0..slots_per_bucket {
     left = u32(@buckets[home.left].weight(slot, month)) * choices + 2 * u32(slot)

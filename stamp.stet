@@ -39,12 +39,19 @@ pub fn Stamp.charged(self) -> Stamp {
   Stamp(u32(self) + 1)
 }
 
-// How many articles a request in this month would wipe out by taking the slot. 0 means it's empty.
+// Whether a request in this month has to count the slot as someone's.
 //
 // Next month's slots count, so that a request that's late across midnight doesn't take one for
 // empty. Any later month came from a wrong clock, and mustn't hold its slot for years.
+pub fn Stamp.is_occupied(self, month: Month) -> Bool {
+  claim result == (month <= @month() <= month + 1)
+
+  @month() -% month <= 1
+}
+
+// How many articles a request in this month would wipe out by taking the slot. 0 means it's empty.
 pub fn Stamp.weight(self, month: Month) -> Count {
   claim result == if month <= @month() <= month + 1 { @count() } else { 0 }
 
-  @count() * Int(@month() -% month <= 1)
+  @count() * Int(@is_occupied(month))
 }

@@ -64,6 +64,14 @@ pub inline fn Bucket.matches<allowance>(self, reader: u64, month: Month) -> u32 
   mask
 }
 
+pub inline fn Bucket.find<allowance>(self, reader: u64, month: Month) -> Slot? {
+  tested claim (result is none) == @paid(reader, month).is_empty()
+  tested claim if result is some(slot) { @holds(slot, reader, month) }
+
+  mask = @matches(reader, month)
+  if mask == 0 { none } else { mask.trailing_zeros() }
+}
+
 // Returns the first slot that's empty in this month, or a number past the last if none is.
 pub inline fn Bucket.first_empty<allowance>(self, month: Month) -> Size {
   tested claim if result < slots_per_bucket { @weight(result, month) == 0 }

@@ -109,10 +109,16 @@ pub inline fn Meter.open<allowance>(
 
   now = month_number(month)
   home = @home(reader)
-  @prefetch_buckets(home)  // A bucket can span cache lines that the search doesn't read.
+  @prefetch_buckets(home)  // Their cache misses overlap, though they're searched in turn.
   fingerprint = @fingerprint(reader, article)
-  if @find(home, reader, now) is some(place) {
-    return @buckets[place.bucket].open(place.slot, fingerprint)
+
+  // A branch for each bucket has a shorter likely path than one search of both.
+  if @buckets[home.left].find(u64(reader), now) is some(slot) {
+    return @buckets[home.left].open(slot, fingerprint)
+  }
+
+  if @buckets[home.right].find(u64(reader), now) is some(slot) {
+    return @buckets[home.right].open(slot, fingerprint)
   }
 
   place = @vacancy(home, now) else @lightest(home, now)
@@ -123,8 +129,15 @@ pub inline fn Meter.open<allowance>(
 pub inline fn Meter.remaining<allowance>(self, reader: Reader, month: YearMonth) -> Size {
   tested claim result == allowance - @paid(reader, month).size
 
-  place = @find(@home(reader), reader, month_number(month)) else return allowance
-  @buckets[place.bucket].remaining(place.slot)
+  now = month_number(month)
+  home = @home(reader)
+  @buckets.prefetch(home.right)
+  if @buckets[home.left].find(u64(reader), now) is some(slot) {
+    return @buckets[home.left].remaining(slot)
+  }
+
+  slot = @buckets[home.right].find(u64(reader), now) else return allowance
+  @buckets[home.right].remaining(slot)
 }
 
 // Starts loading a reader's buckets, and changes no answer. In a table that's larger than the
@@ -146,25 +159,6 @@ internal inline fn Meter.fingerprint<allowance>(
   article: Article,
 ) -> Fingerprint {
   hashing.fingerprint(@secret, u64(reader), u64(article))
-}
-
-// Searches both buckets before it branches, so that their cache misses overlap.
-inline fn Meter.find<allowance>(self, home: Home, reader: Reader, month: Month) -> Place? {
-  proved require home == @home(reader)
-  claim (result is none)
-    == (@buckets[home.left].paid(u64(reader), month).is_empty()
-      and @buckets[home.right].paid(u64(reader), month).is_empty())
-  claim if result is some(place) {
-    (place.bucket == home.left or place.bucket == home.right)
-      and @buckets[place.bucket].holds(place.slot, u64(reader), month)
-  }
-
-  left = @buckets[home.left].matches(u64(reader), month)
-  right = @buckets[home.right].matches(u64(reader), month)
-  mask = left | (right << slots_per_bucket)
-  if mask == 0 { return none }
-  bit = mask.trailing_zeros()
-  Place { bucket: if left != 0 { home.left } else { home.right }, slot: bit % slots_per_bucket }
 }
 
 // The first empty slot in a reader's buckets. Slots alternate between the two in that order, which

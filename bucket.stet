@@ -3,6 +3,7 @@ import ./stamp { Count, Month, Stamp, max_count }
 
 pub const slots_per_bucket = 4
 pub type Slot = Int where 0 <= it < slots_per_bucket
+pub type SlotMask = u32 where it < 1 << slots_per_bucket
 pub type Fingerprint = u16
 
 // The answer to a request. `remaining` counts the credits that are left after it.
@@ -47,8 +48,7 @@ pub fn Bucket.unused<allowance>() -> Bucket<allowance> {
 }
 
 // Returns a mask with a bit for each slot, which is set if it's this reader's for this month.
-pub inline fn Bucket.matches<allowance>(self, reader: u64, month: Month) -> u32 {
-  claim result < 1 << slots_per_bucket
+pub inline fn Bucket.matches<allowance>(self, reader: u64, month: Month) -> SlotMask {
   claim every slot in 0..slots_per_bucket {
     (((result >> slot) & 1) == 1) == @holds(slot, reader, month)
   }
@@ -65,8 +65,8 @@ pub inline fn Bucket.matches<allowance>(self, reader: u64, month: Month) -> u32 
 }
 
 pub inline fn Bucket.find<allowance>(self, reader: u64, month: Month) -> Slot? {
-  tested claim (result is none) == @paid(reader, month).is_empty()
-  tested claim if result is some(slot) { @holds(slot, reader, month) }
+  claim (result is none) == @paid(reader, month).is_empty()
+  claim if result is some(slot) { @holds(slot, reader, month) }
 
   mask = @matches(reader, month)
   if mask == 0 { none } else { mask.trailing_zeros() }
@@ -74,7 +74,7 @@ pub inline fn Bucket.find<allowance>(self, reader: u64, month: Month) -> Slot? {
 
 // Returns the first slot that's empty in this month, or a number past the last if none is.
 pub inline fn Bucket.first_empty<allowance>(self, month: Month) -> Size {
-  tested claim if result < slots_per_bucket { @weight(result, month) == 0 }
+  claim if result < slots_per_bucket { @weight(result, month) == 0 }
 
   var mask: u32 = 0
   for slot in 0..slots_per_bucket {
@@ -127,11 +127,11 @@ pub inline fn Bucket.open<allowance>(edit self, slot: Slot, article: Fingerprint
   require 1 <= allowance <= max_count
   proved require not @paid_in(slot).is_empty()
   spec before = (old self).paid_in(slot)
-  tested claim result.is_allowed == (before.has(article) or before.size < allowance)
-  tested claim @paid_in(slot)
+  claim result.is_allowed == (before.has(article) or before.size < allowance)
+  claim @paid_in(slot)
     == if result.is_allowed and not before.has(article) { before + [article] } else { before }
-  tested claim result.remaining == allowance - @paid_in(slot).size
-  tested claim every reader: u64, month: Month {
+  claim result.remaining == allowance - @paid_in(slot).size
+  claim every reader: u64, month: Month {
     @paid(reader, month)
       == if (old self).holds(slot, reader, month) {
         @paid_in(slot)

@@ -72,13 +72,13 @@ pub inline fn Meter.open<allowance>(
   spec mark = (old self).fingerprint(reader, article)
 
   // A reread is free, and a new article takes one credit if there's one left.
-  tested claim result.is_allowed == (before.has(mark) or before.size < allowance)
-  tested claim @paid(reader, month)
+  claim result.is_allowed == (before.has(mark) or before.size < allowance)
+  claim @paid(reader, month)
     == if result.is_allowed and not before.has(mark) { before + [mark] } else { before }
-  tested claim result.remaining == allowance - @paid(reader, month).size
+  claim result.remaining == allowance - @paid(reader, month).size
 
   // Any other record stays as it was, unless a newcomer takes its slot.
-  tested claim every other: Reader, its_month: YearMonth {
+  claim every other: Reader, its_month: YearMonth {
     (other == reader and its_month == month)
       or @paid(other, its_month) == (old self).paid(other, its_month)
       or (before.is_empty() and @paid(other, its_month).is_empty())
@@ -86,7 +86,7 @@ pub inline fn Meter.open<allowance>(
 
   // Whoever is evicted had no more articles than anyone in either bucket, so neither had room.
   spec own = (old self).home(reader)
-  tested claim every other: Reader, its_month: YearMonth {
+  claim every other: Reader, its_month: YearMonth {
     lost = (old self).paid(other, its_month).size
     if 0 <= month_number(its_month) - month_number(month) <= 1
         and @paid(other, its_month).size < lost {
@@ -102,8 +102,8 @@ pub inline fn Meter.open<allowance>(
   claim terminates
 
   // No other bucket changes.
-  tested claim @secret == old @secret and @buckets.size == old @buckets.size
-  tested claim every at, bucket in old @buckets {
+  claim @secret == old @secret and @buckets.size == old @buckets.size
+  claim every at, bucket in old @buckets {
     at == own.left or at == own.right or @buckets[at] == bucket
   }
 
@@ -127,7 +127,7 @@ pub inline fn Meter.open<allowance>(
 
 // How many credits a reader has left in a month. Asking doesn't take a slot or a credit.
 pub inline fn Meter.remaining<allowance>(self, reader: Reader, month: YearMonth) -> Size {
-  tested claim result == allowance - @paid(reader, month).size
+  claim result == allowance - @paid(reader, month).size
 
   now = month_number(month)
   home = @home(reader)
@@ -165,7 +165,7 @@ internal inline fn Meter.fingerprint<allowance>(
 // sends a newcomer to the emptier one.
 inline fn Meter.vacancy<allowance>(self, home: Home, month: Month) -> Place? {
   proved require home.left < home.right < @buckets.size
-  tested claim if result is some(place) {
+  claim if result is some(place) {
     (place.bucket == home.left or place.bucket == home.right)
       and @buckets[place.bucket].weight(place.slot, month) == 0
   }

@@ -42,10 +42,12 @@ Give it twice as many slots as a month has readers. An evicted reader starts the
 
 | Slots, with an allowance of 5 | 20,000 | 1 million | 10 million |
 |-|-|-|-|
-| A request, on one core of an AMD EPYC | 13 ns | 60 ns | 85 ns |
-| With `prefetch`, eight requests ahead | 13 ns | 22 ns | 27 ns |
+| A request, on one core of an AMD EPYC | 17 ns | 55 ns | 65 ns |
+| With `prefetch`, eight requests ahead | 18 ns | 25 ns | 30 ns |
 
-To measure your own, run `stet build bench/main.stet -o tmp/bench && tmp/bench 1000000`.
+To measure your own, run `stet build bench/main.stet -o tmp/bench && tmp/bench 1000000`. A large table's time is mostly spent waiting for memory, so it varies with what else the machine is doing. `new` fills the whole table at once, in huge pages where the system has them.
+
+bench/newspaper.stet plays three months of a large newspaper, with 5 million readers and 20 million requests a month, answered one at a time. In 10 million slots, which take 220 MB, a request takes about 58 ns. Run it with `stet build bench/newspaper.stet -o tmp/newspaper && tmp/newspaper 10000000 5000000`.
 
 ## What's proved
 These hold for any table size, secret and order of requests, at allowances of 1, 3, 5, 10 and 16. Other allowances run the same generic code, but these proofs don't cover them.
@@ -59,6 +61,7 @@ These hold for any table size, secret and order of requests, at allowances of 1,
 
 ## What's only tested
 - That the hashes spread readers evenly and tell articles apart, which is what keeps evictions and free articles rare. The proofs would hold for a bad hash too.
+- That every answer matches the plain version in tests/plain.tests, down to which articles collide and who loses a tie.
 - That tasks which share a meter through a port get one allowance between them.
 
 That `open` also reads only those two buckets is plain from its code, but is neither proved nor tested.

@@ -12,6 +12,8 @@ pub data Decision { is_allowed: Bool, remaining: Size }
 // Each field has one item for each slot, so that a search compares four readers at once.
 pub type Bucket<allowance> {
   // These are whole ids. Two readers who shared a short tag would spend each other's credits.
+  // In a large table, a bucket's position could stand for 20 of the bits. But a small one would
+  // need another layout, and choosing between the two made each request 3 to 5% slower.
   readers: [u64; slots_per_bucket],
   stamps: [Stamp; slots_per_bucket],
   // A row's spare items repeat its first, so a search can read the whole row and ignore the count.

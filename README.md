@@ -47,7 +47,7 @@ Give it twice as many slots as a month has readers. An evicted reader starts the
 
 To measure your own, run `stet build bench/main.stet -o tmp/bench && tmp/bench 1000000`. A large table's time is mostly spent waiting for memory, so it varies with what else the machine is doing. `new` fills the whole table at once, in huge pages where the system has them.
 
-bench/newspaper.stet plays three months of a large newspaper, with 5 million readers and 20 million requests a month, answered one at a time. In 10 million slots, which take 220 MB, a request takes about 58 ns. Run it with `stet build bench/newspaper.stet -o tmp/newspaper && tmp/newspaper 10000000 5000000`.
+bench/newspaper.stet plays three months of a large newspaper, with 5 million readers and 20 million requests a month, answered one at a time. In 10 million slots, which take 220 MB, a request takes about 60 ns. Run it with `stet build bench/newspaper.stet -o tmp/newspaper && tmp/newspaper 10000000 5000000`.
 
 ## What's proved
 These hold for any table size, secret and order of requests, at allowances of 1, 3, 5, 10 and 16. Other allowances run the same generic code, but these proofs don't cover them.

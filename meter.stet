@@ -11,7 +11,6 @@ pub module
 
 must not panic
 
-import hint
 import time { YearMonth }
 import ./bucket { Bucket, Fingerprint, Slot, slots_per_bucket }
 import ./hashing { Home }
@@ -187,7 +186,6 @@ inline fn Meter.lightest<allowance>(self, home: Home, month: Month) -> Place {
       and weight <= @buckets[home.right].weight(slot, month)
   }
 
-  hint.cold_path()  // It's rare for both buckets to be full.
   var best = u32.max_value()
   for slot in 0..slots_per_bucket {
     left = u32(@buckets[home.left].weight(slot, month)) * choices + 2 * u32(slot)

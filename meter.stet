@@ -108,7 +108,7 @@ pub inline fn Meter.open<allowance>(
 
   now = month_number(month)
   home = @home(reader)
-  @prefetch_buckets(home)  // Their cache misses overlap, though they're searched in turn.
+  @prefetch(reader)  // The buckets' cache misses overlap, though they're searched in turn.
   fingerprint = @fingerprint(reader, article)
 
   // A branch for each bucket has a shorter likely path than one search of both.
@@ -127,6 +127,9 @@ pub inline fn Meter.open<allowance>(
 // How many credits a reader has left in a month. Asking doesn't take a slot or a credit.
 pub inline fn Meter.remaining<allowance>(self, reader: Reader, month: YearMonth) -> Size {
   claim result == allowance - @paid(reader, month).size
+  claim never allocates
+  claim never frees
+  claim terminates
 
   now = month_number(month)
   home = @home(reader)
@@ -141,9 +144,12 @@ pub inline fn Meter.remaining<allowance>(self, reader: Reader, month: YearMonth)
 
 // Starts loading a reader's buckets, and changes no answer. In a table that's larger than the
 // cache, call it a little before `open`, such as for the request that's eight ahead in a queue.
-pub fn Meter.prefetch<allowance>(self, reader: Reader) { @prefetch_buckets(@home(reader)) }
+pub inline fn Meter.prefetch<allowance>(self, reader: Reader) {
+  claim never allocates
+  claim never frees
+  claim terminates
 
-inline fn Meter.prefetch_buckets<allowance>(self, home: Home) {
+  home = @home(reader)
   @buckets.prefetch(home.left)
   @buckets.prefetch(home.right)
 }

@@ -24,8 +24,9 @@ fn main() {
   visitor = Reader(random_u64())  // A site would keep this in a cookie.
   for (day, slug) in visits {
     date = time.Date.parse(day) else panic("each visit has a real date")
+    had = free.remaining(visitor, date.year_month())
     decision = free.open(visitor, article_at(slug), date.year_month())
     answer = if decision.is_allowed { "{decision.remaining} left" } else { "please subscribe" }
-    Console.print("{day}  {slug.pad_end(21)}  {answer}")
+    Console.print("{day}  {slug.pad_end(21)}  had {had}, {answer}")
   }
 }

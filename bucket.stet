@@ -105,11 +105,11 @@ pub inline fn Bucket.start<allowance>(
   require 1 <= allowance <= max_count
   proved require @paid(reader, month).is_empty()
   claim result == Decision { is_allowed: true, remaining: allowance - 1 }
-  claim @paid(reader, month) == [article]
+  claim @paid(reader, month) == [article] and @slot_of(reader, month) == slot
   claim every other: u64, its_month: Month {
     if other != reader or its_month != month {
       @paid(other, its_month)
-        == if (old self).holds(slot, other, its_month) {
+        == if (old self).slot_of(other, its_month) == slot {
           []
         } else {
           (old self).paid(other, its_month)
@@ -133,6 +133,7 @@ pub inline fn Bucket.open<allowance>(edit self, slot: Slot, article: Fingerprint
   claim @paid_in(slot)
     == if result.is_allowed and not before.has(article) { before + [article] } else { before }
   claim result.remaining == allowance - @paid_in(slot).size
+  claim if before.has(article) or not result.is_allowed { self == old self }
   claim every reader: u64, month: Month {
     @paid(reader, month)
       == if (old self).holds(slot, reader, month) {
@@ -157,6 +158,17 @@ pub inline fn Bucket.open<allowance>(edit self, slot: Slot, article: Fingerprint
 
 pub spec fn Bucket.holds<allowance>(self, slot: Slot, reader: u64, month: Month) -> Bool {
   @readers[slot] == reader and @stamps[slot].month() == month
+}
+
+pub spec fn Bucket.slot_of<allowance>(self, reader: u64, month: Month) -> Slot? {
+  claim every slot in 0..slots_per_bucket { (result == slot) == @holds(slot, reader, month) }
+  claim (result is none) == @paid(reader, month).is_empty()
+
+  if @holds(0, reader, month) { return 0 }
+  if @holds(1, reader, month) { return 1 }
+  if @holds(2, reader, month) { return 2 }
+  if @holds(3, reader, month) { return 3 }
+  none
 }
 
 // The fingerprints that a slot's reader was charged for, in order.

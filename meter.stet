@@ -76,11 +76,16 @@ pub inline fn Meter.open<allowance>(
     == if result.is_allowed and not before.has(mark) { before + [mark] } else { before }
   claim result.remaining == allowance - @paid(reader, month).size
 
-  // Any other record stays as it was, unless a newcomer takes its slot.
+  // A reread or a refusal changes nothing at all.
+  claim if before.has(mark) or not result.is_allowed { identical(self, old self) }
+
+  // Any other record stays as it was, unless it was in the very slot that a newcomer now has.
   claim every other: Reader, its_month: YearMonth {
-    (other == reader and its_month == month)
-      or @paid(other, its_month) == (old self).paid(other, its_month)
-      or (before.is_empty() and @paid(other, its_month).is_empty())
+    if other != reader or its_month != month {
+      is_replaced =
+        before.is_empty() and (old self).place(other, its_month) == @place(reader, month)
+      @paid(other, its_month) == if is_replaced { [] } else { (old self).paid(other, its_month) }
+    }
   }
 
   // Whoever is evicted had no more articles than anyone in either bucket, so neither had room.
@@ -210,4 +215,15 @@ pub spec fn Meter.paid<allowance>(self, reader: Reader, month: YearMonth) -> [Fi
   home = @home(reader)
   left = @buckets[home.left].paid(u64(reader), month_number(month))
   if left.is_empty() { @buckets[home.right].paid(u64(reader), month_number(month)) } else { left }
+}
+
+// The slot that has a reader's record for a month.
+internal spec fn Meter.place<allowance>(self, reader: Reader, month: YearMonth) -> Place? {
+  home = @home(reader)
+  if @buckets[home.left].slot_of(u64(reader), month_number(month)) is some(slot) {
+    return Place { bucket: home.left, slot }
+  }
+
+  slot = @buckets[home.right].slot_of(u64(reader), month_number(month)) else return none
+  Place { bucket: home.right, slot }
 }

@@ -74,6 +74,16 @@ test "the reader with the fewest articles gives way, and starts again" {
   }
 }
 
+test "a newcomer wipes one record, when all eight tie or are from another month" {
+  month =
+    each(january, december, YearMonth { year: 2027, month: 2 }, YearMonth { year: 9999, month: 1 })
+  var meter = tiny()
+  for id in 0..8 { meter.read(Reader(u64(id)), 1, month) }
+  expect meter.open(Reader(99), Article(1), january) == allowed(2)
+  left = List.filled_by(8, id => meter.remaining(Reader(u64(id)), month))
+  expect left.sorted() == [2, 2, 2, 2, 2, 2, 2, 3]
+}
+
 test "articles that collide share a credit" {
   var meter = tiny()
   var twin: u64 = 2

@@ -4,6 +4,7 @@ import time { YearMonth }
 import ./meter { Article, Meter, Reader, max_allowance }
 
 pub data Request { reader: Reader, article: Article, month: YearMonth }
+pub data Record { reader: Reader, month: YearMonth }
 
 // After any history, a reader has at least the credits that an exact count of their articles would
 // leave, and is blocked only if they've been given their whole allowance in that month.
@@ -65,6 +66,23 @@ pub fn rereading_is_free<allowance>(
   before = free.remaining(reader, month)
   decision = free.open(reader, article, month)
   decision.is_allowed and decision.remaining == before
+}
+
+// Of any two records, in any months, someone else's request leaves at least one as it was.
+pub fn one_record_is_lost_at_most<allowance>(
+  edit free: Meter<allowance>,
+  request: Request,
+  a: Record,
+  b: Record,
+) -> Bool {
+  claim result
+
+  own = Record { reader: request.reader, month: request.month }
+  if a == b or a == own or b == own { return true }
+  a_had = free.remaining(a.reader, a.month)
+  b_had = free.remaining(b.reader, b.month)
+  _ = free.open(request.reader, request.article, request.month)
+  free.remaining(a.reader, a.month) == a_had or free.remaining(b.reader, b.month) == b_had
 }
 
 // Generic code is proved at allowances of 1, 3 and 16, and at those that it's called with. These

@@ -7,6 +7,8 @@ import ./bucket { Fingerprint }
 // Where a reader may be kept. One bucket is in each half of the table, so they always differ.
 pub data Home { left: Size, right: Size }
 
+pub spec fn Home.has(self, bucket: Size) -> Bool { bucket == @left or bucket == @right }
+
 pub fn home(secret: u64, reader: u64, bucket_count: Size) -> Home {
   require bucket_count >= 2
   claim result.left < result.right < bucket_count

@@ -12,9 +12,10 @@ pub module
 must not panic
 
 import time { YearMonth }
-import ./bucket { Bucket, Fingerprint, Slot, slots_per_bucket }
+import ./bucket { Fingerprint, Slot, slots_per_bucket }
 import ./hashing { Home }
 import ./stamp { Month, month_number }
+import ./table { Table, touch }
 
 // A visitor's id, such as a random number in a cookie. Visitors with one id share one allowance.
 pub type Reader = distinct u64
@@ -29,13 +30,13 @@ pub const max_allowance = stamp.max_count
 
 // A table of readers who each get `allowance` free articles a month. It's unique because a copy
 // that was made by accident would be slow, and would lose what it counted.
-pub unique type Meter<allowance> { buckets: List<Bucket<allowance>>, secret: u64 }
-  where buckets.size >= 2 and 1 <= allowance <= max_allowance
+pub unique type Meter<allowance> { table: Table<allowance>, secret: u64 }
+  where table.size() >= 2 and 1 <= allowance <= max_allowance
   // No reader has a slot in both of their buckets for one month.
   claim every reader: u64, month: Month {
-    home = hashing.home(@secret, reader, @buckets.size)
-    @buckets[home.left].paid(reader, month).is_empty()
-      or @buckets[home.right].paid(reader, month).is_empty()
+    home = hashing.home(@secret, reader, @table.size())
+    @table.bucket(home.left).paid(reader, month).is_empty()
+      or @table.bucket(home.right).paid(reader, month).is_empty()
   }
 
 type Place { bucket: Size, slot: Slot }
@@ -49,10 +50,9 @@ const choices = 2 * slots_per_bucket
 pub fn Meter.new<allowance>(slots: Size, secret: u64) -> Meter<allowance> {
   require slots >= 1, 1 <= allowance <= max_allowance
   claim every reader: Reader, month: YearMonth { result.paid(reader, month).is_empty() }
+  claim slots <= result.table.size() * slots_per_bucket < slots + choices
 
-  // `List.filled` would leave a table of zeros in small pages, where a request misses the TLB too.
-  buckets = List.filled_by(2 * slots.ceil_div(choices), _ => Bucket<allowance>.unused())
-  Meter { buckets, secret }
+  Meter { table: Table<allowance>.new(2 * slots.ceil_div(choices)), secret }
 }
 
 // Decides whether a reader may open an article, and charges a credit if it's new to them this
@@ -95,8 +95,8 @@ pub inline fn Meter.open<allowance>(
     if 0 <= month_number(its_month) - month_number(month) <= 1
         and @paid(other, its_month).size < lost {
       every slot in 0..slots_per_bucket {
-        lost <= (old @buckets)[own.left].weight(slot, month_number(month))
-          and lost <= (old @buckets)[own.right].weight(slot, month_number(month))
+        lost <= (old @table).bucket(own.left).weight(slot, month_number(month))
+          and lost <= (old @table).bucket(own.right).weight(slot, month_number(month))
       }
     }
   }
@@ -105,11 +105,10 @@ pub inline fn Meter.open<allowance>(
   claim never frees
   claim terminates
 
-  // No other bucket changes.
-  claim @secret == old @secret and @buckets.size == old @buckets.size
-  claim every at, bucket in old @buckets {
-    at == own.left or at == own.right or @buckets[at] == bucket
-  }
+  // No other bucket is read or changed.
+  claim before touch(at) { own.has(at) }
+  claim @secret == old @secret and @table.size() == (old @table).size()
+  claim every at in 0..@table.size() { own.has(at) or @table.bucket(at) == (old @table).bucket(at) }
 
   now = month_number(month)
   home = @home(reader)
@@ -117,50 +116,52 @@ pub inline fn Meter.open<allowance>(
   fingerprint = @fingerprint(reader, article)
 
   // A branch for each bucket has a shorter likely path than one search of both.
-  if @buckets[home.left].find(u64(reader), now) is some(slot) {
-    return @buckets[home.left].open(slot, fingerprint)
+  if @table.bucket(home.left).find(u64(reader), now) is some(slot) {
+    return @table.bucket(home.left).open(slot, fingerprint)
   }
 
-  if @buckets[home.right].find(u64(reader), now) is some(slot) {
-    return @buckets[home.right].open(slot, fingerprint)
+  if @table.bucket(home.right).find(u64(reader), now) is some(slot) {
+    return @table.bucket(home.right).open(slot, fingerprint)
   }
 
   place = @vacancy(home, now) else @lightest(home, now)
-  @buckets[place.bucket].start(place.slot, u64(reader), now, fingerprint)
+  @table.bucket(place.bucket).start(place.slot, u64(reader), now, fingerprint)
 }
 
 // How many credits a reader has left in a month. Asking doesn't take a slot or a credit.
 pub inline fn Meter.remaining<allowance>(self, reader: Reader, month: YearMonth) -> Size {
   claim result == allowance - @paid(reader, month).size
+  claim before touch(at) { @home(reader).has(at) }
   claim never allocates
   claim never frees
   claim terminates
 
   now = month_number(month)
   home = @home(reader)
-  @buckets.prefetch(home.right)
-  if @buckets[home.left].find(u64(reader), now) is some(slot) {
-    return @buckets[home.left].remaining(slot)
+  @table.prefetch(home.right)
+  if @table.bucket(home.left).find(u64(reader), now) is some(slot) {
+    return @table.bucket(home.left).remaining(slot)
   }
 
-  slot = @buckets[home.right].find(u64(reader), now) else return allowance
-  @buckets[home.right].remaining(slot)
+  slot = @table.bucket(home.right).find(u64(reader), now) else return allowance
+  @table.bucket(home.right).remaining(slot)
 }
 
 // Starts loading a reader's buckets, and changes no answer. In a table that's larger than the
 // cache, call it a little before `open`, such as for the request that's eight ahead in a queue.
 pub inline fn Meter.prefetch<allowance>(self, reader: Reader) {
+  claim before touch(at) { @home(reader).has(at) }
   claim never allocates
   claim never frees
   claim terminates
 
   home = @home(reader)
-  @buckets.prefetch(home.left)
-  @buckets.prefetch(home.right)
+  @table.prefetch(home.left)
+  @table.prefetch(home.right)
 }
 
 inline fn Meter.home<allowance>(self, reader: Reader) -> Home {
-  hashing.home(@secret, u64(reader), @buckets.size)
+  hashing.home(@secret, u64(reader), @table.size())
 }
 
 internal inline fn Meter.fingerprint<allowance>(
@@ -174,14 +175,14 @@ internal inline fn Meter.fingerprint<allowance>(
 // The first empty slot in a reader's buckets. Slots alternate between the two in that order, which
 // sends a newcomer to the emptier one.
 inline fn Meter.vacancy<allowance>(self, home: Home, month: Month) -> Place? {
-  proved require home.left < home.right < @buckets.size
+  proved require home.left < home.right < @table.size()
   claim if result is some(place) {
     (place.bucket == home.left or place.bucket == home.right)
-      and @buckets[place.bucket].weight(place.slot, month) == 0
+      and @table.bucket(place.bucket).weight(place.slot, month) == 0
   }
 
-  left = @buckets[home.left].first_empty(month)
-  right = @buckets[home.right].first_empty(month)
+  left = @table.bucket(home.left).first_empty(month)
+  right = @table.bucket(home.right).first_empty(month)
   slot = try Slot.of(min(left, right))
   Place { bucket: if left <= right { home.left } else { home.right }, slot }
 }
@@ -189,18 +190,18 @@ inline fn Meter.vacancy<allowance>(self, home: Home, month: Month) -> Place? {
 // The slot with the fewest articles, and among equals the first in that same order. Each slot's
 // position goes below its weight in one number, so a minimum picks it with no branch.
 inline fn Meter.lightest<allowance>(self, home: Home, month: Month) -> Place {
-  proved require home.left < home.right < @buckets.size
+  proved require home.left < home.right < @table.size()
   claim result.bucket == home.left or result.bucket == home.right
   claim every slot in 0..slots_per_bucket {
-    weight = @buckets[result.bucket].weight(result.slot, month)
-    weight <= @buckets[home.left].weight(slot, month)
-      and weight <= @buckets[home.right].weight(slot, month)
+    weight = @table.bucket(result.bucket).weight(result.slot, month)
+    weight <= @table.bucket(home.left).weight(slot, month)
+      and weight <= @table.bucket(home.right).weight(slot, month)
   }
 
   var best = u32.max_value()
   for slot in 0..slots_per_bucket {
-    left = u32(@buckets[home.left].weight(slot, month)) * choices + 2 * u32(slot)
-    right = u32(@buckets[home.right].weight(slot, month)) * choices + 2 * u32(slot) + 1
+    left = u32(@table.bucket(home.left).weight(slot, month)) * choices + 2 * u32(slot)
+    right = u32(@table.bucket(home.right).weight(slot, month)) * choices + 2 * u32(slot) + 1
     best = min(best, min(left, right))
   }
 
@@ -213,17 +214,21 @@ inline fn Meter.lightest<allowance>(self, home: Home, month: Month) -> Place {
 // The fingerprints that the meter remembers charging a reader for in a month, in order.
 pub spec fn Meter.paid<allowance>(self, reader: Reader, month: YearMonth) -> [Fingerprint] {
   home = @home(reader)
-  left = @buckets[home.left].paid(u64(reader), month_number(month))
-  if left.is_empty() { @buckets[home.right].paid(u64(reader), month_number(month)) } else { left }
+  left = @table.bucket(home.left).paid(u64(reader), month_number(month))
+  if left.is_empty() {
+    @table.bucket(home.right).paid(u64(reader), month_number(month))
+  } else {
+    left
+  }
 }
 
 // The slot that has a reader's record for a month.
 internal spec fn Meter.place<allowance>(self, reader: Reader, month: YearMonth) -> Place? {
   home = @home(reader)
-  if @buckets[home.left].slot_of(u64(reader), month_number(month)) is some(slot) {
+  if @table.bucket(home.left).slot_of(u64(reader), month_number(month)) is some(slot) {
     return Place { bucket: home.left, slot }
   }
 
-  slot = @buckets[home.right].slot_of(u64(reader), month_number(month)) else return none
+  slot = @table.bucket(home.right).slot_of(u64(reader), month_number(month)) else return none
   Place { bucket: home.right, slot }
 }

@@ -43,7 +43,7 @@ test "ids of 0 in the first month aren't mistaken for an unused slot" {
 
 test "slots are rounded up to whole pairs of buckets" {
   (slots, buckets) = each((1, 2), (8, 2), (9, 4), (1000, 250))
-  expect Meter<3>.new(slots, 0).buckets.size == buckets
+  expect Meter<3>.new(slots, 0).table.size() == buckets
 }
 
 test "a new month brings a whole allowance, and last month's articles cost a credit again" {

@@ -1,6 +1,7 @@
 // Rules about a whole history of requests. Each function makes the real calls and returns whether
 // its rule held, and is proved to return true. The package's users can't import this file.
 import time { YearMonth }
+import ./bucket { Fingerprint }
 import ./meter { Article, Meter, Reader, max_allowance }
 
 pub data Request { reader: Reader, article: Article, month: YearMonth }
@@ -66,6 +67,46 @@ pub fn rereading_is_free<allowance>(
   before = free.remaining(reader, month)
   decision = free.open(reader, article, month)
   decision.is_allowed and decision.remaining == before
+}
+
+// A request takes one credit at most and gives none back, is refused only if there's none left, and
+// reports the count that `remaining` then gives.
+pub fn the_count_is_honest<allowance>(edit free: Meter<allowance>, request: Request) -> Bool {
+  claim result
+
+  Request { reader, article, month } = request
+  had = free.remaining(reader, month)
+  decision = free.open(reader, article, month)
+  has = free.remaining(reader, month)
+  decision.remaining == has and had - 1 <= has <= had and (decision.is_allowed or had == 0)
+}
+
+// Until someone else takes a reader's slot, the articles that they're given in a month have no more
+// different fingerprints than the allowance.
+pub fn nobody_overspends<allowance>(
+  edit free: Meter<allowance>,
+  history: [Request],
+  reader: Reader,
+  month: YearMonth,
+) -> Bool {
+  claim result
+
+  var given = List<Fingerprint>()
+  for request in history {
+    invariant given.all_distinct(mark => mark)
+    invariant every mark in given { free.paid(reader, month).has(mark) }
+
+    decision = free.open(request.reader, request.article, request.month)
+    if request.reader == reader and request.month == month {
+      mark = free.fingerprint(reader, request.article)
+      if decision.is_allowed and not given.has(mark) { given.push(mark) }
+    } else if not given.is_empty() and free.remaining(reader, month) == allowance {
+      return true  // They were evicted.
+    }
+  }
+
+  proof pigeonhole(given, mark => mark, free.paid(reader, month))
+  given.size <= allowance
 }
 
 // Of any two records, in any months, someone else's request leaves at least one as it was.

@@ -21,25 +21,23 @@ pub fn nobody_is_blocked_early<allowance>(
   claim result
 
   var free = Meter<allowance>.new(slots, secret), given = List<Article>()
+  spec var marks: [Fingerprint] = []  // There's one for each article in `given`.
   for request in history {
     // Each credit that's gone was spent on a different article that this reader was given.
     invariant free.paid(reader, month).all_distinct(mark => mark)
-    invariant every mark in free.paid(reader, month) {
-      any each in given { free.fingerprint(reader, each) == mark }
-    }
+    invariant every mark in free.paid(reader, month) { marks.has(mark) }
+    invariant every each in given { marks.has(free.fingerprint(reader, each)) }
+    invariant marks.size == given.size
 
     decision = free.open(request.reader, request.article, request.month)
     is_theirs = request.reader == reader and request.month == month
     if is_theirs and decision.is_allowed and not given.has(request.article) {
       given.push(request.article)
+      spec marks = marks + [free.fingerprint(reader, request.article)]
     }
   }
 
-  proof pigeonhole(
-    free.paid(reader, month),
-    mark => mark,
-    given.map(each => free.fingerprint(reader, each)),
-  )
+  proof pigeonhole(free.paid(reader, month), mark => mark, marks)
   has_enough = free.remaining(reader, month) >= allowance - given.size
   decision = free.open(reader, article, month)
   has_enough and (decision.is_allowed or given.size >= allowance)
@@ -126,16 +124,44 @@ pub fn one_record_is_lost_at_most<allowance>(
   free.remaining(a.reader, a.month) == a_had or free.remaining(b.reader, b.month) == b_had
 }
 
-// Generic code is proved at allowances of 1, 3 and 16, and at those that it's called with. These
-// are the other common ones.
-pub fn hold_at_five_and_ten(slots: Size, secret: u64, history: [Request], last: Request) -> Bool {
-  require slots >= 1
+// What the rules above are asked about.
+pub data Trial {
+  slots: Size,
+  secret: u64,
+  history: List<Request>,
+  last: Request,
+  a: Record,
+  b: Record,
+} where slots >= 1
+
+// Generic code is only proved at the allowances that it's called with, so this calls every rule and
+// every method. A new one belongs here too.
+pub fn hold_at<allowance>(trial: Trial) -> Bool {
+  require 1 <= allowance <= max_allowance
   claim result
 
-  Request { reader, article, month } = last
-  var five = Meter<5>.new(slots, secret), ten = Meter<10>.new(slots, secret)
-  nobody_is_blocked_early<5>(slots, secret, history, reader, article, month)
-    and nobody_is_blocked_early<10>(slots, secret, history, reader, article, month)
-    and rereading_is_free(edit five, last, history)
-    and rereading_is_free(edit ten, last, history)
+  Trial { slots, secret, history, last, a, b } = trial
+  var free = Meter<allowance>.new(slots, secret)
+  free.prefetch(last.reader)
+  nobody_is_blocked_early<allowance>(slots, secret, history, last.reader, last.article, last.month)
+    and rereading_is_free(edit free, last, history)
+    and the_count_is_honest(edit free, last)
+    and nobody_overspends(edit free, history, last.reader, last.month)
+    and one_record_is_lost_at_most(edit free, last, a, b)
+}
+
+fn hold_up_to<allowance>(trial: Trial) -> Bool {
+  claim result
+
+  if allowance == 0 {
+    true
+  } else {
+    hold_at<allowance>(trial) and hold_up_to<allowance - 1>(trial)
+  }
+}
+
+pub fn hold_at_these_allowances(trial: Trial) -> Bool {
+  claim result
+
+  hold_up_to<16>(trial) and hold_at<max_allowance>(trial)
 }

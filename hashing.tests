@@ -25,3 +25,19 @@ test "two articles that collide for one reader don't for another, or under anoth
   expect fingerprint(0, 8, twin) != fingerprint(0, 8, 0)
   expect fingerprint(1, 7, twin) != fingerprint(1, 7, 0)
 }
+
+test "a new article is mistaken for a given one about once in 65,536 tries" {
+  shift = each(0, 16, 32, 48)
+  var collisions = 0
+  for reader in 0..200 {
+    var seen = Map<Fingerprint, Int>()
+    for n in 0..256 {
+      mark = fingerprint(2027, u64(reader), u64(n) << shift)
+      collisions += seen.get(mark) else 0
+      seen.increment(mark)
+    }
+  }
+
+  // There are 200 * 256 * 255 / 2 pairs, so that's four standard deviations on either side of 100.
+  expect 60 <= collisions <= 140
+}

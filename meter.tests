@@ -1,3 +1,5 @@
+import bytes
+
 const december = YearMonth { year: 2026, month: 12 }
 const january = YearMonth { year: 2027, month: 1 }
 const ann = Reader(1)
@@ -100,6 +102,15 @@ test "a request that's late across midnight leaves the new month's counts alone"
   expect meter.remaining(ann, january) == 1
 }
 
+test "in full buckets, a late request is a newcomer like any other" {
+  var meter = tiny()
+  meter.read(ann, 1, january)
+  for id in 10..17 { meter.read(Reader(u64(id)), 2, january) }
+  expect meter.open(ann, Article(9), december) == allowed(2)
+  expect meter.remaining(ann, january) == 3
+  expect every id in 10..17 { meter.remaining(Reader(u64(id)), january) == 1 }
+}
+
 test "a clock that was years ahead blocks nobody, and holds no slots" {
   var meter = tiny()
   for id in 0..8 {
@@ -117,4 +128,23 @@ test "an evicted reader gets a whole allowance again, and loses their free rerea
   for id in 10..18 { meter.read(Reader(u64(id)), 2, january) }
   meter.read(ann, 3, january)
   expect meter.open(ann, Article(9), january) == blocked
+}
+
+// This is the last open question in NOTES.md.
+test "a request with the wrong month can take a reader's slot, though others were never used" {
+  var meter = tiny()
+  meter.read(ann, 3, january)
+  wrong = each(YearMonth { year: 2026, month: 11 }, YearMonth { year: 2027, month: 2 })
+  expect meter.open(bob, Article(1), wrong) == allowed(2)
+  expect meter.remaining(ann, january) == 3
+}
+
+test "a slot takes 12 bytes, and 2 for each article of the allowance" {
+  expect bytes_per_slot<1>() == 14 and bytes_per_slot<3>() == 18
+  expect bytes_per_slot<5>() == 22 and bytes_per_slot<16>() == 44
+}
+
+fn bytes_per_slot<allowance>() -> Int {
+  size = bytes.memory_size(Meter<allowance>.new(8000, 0)) else panic("a meter holds only numbers")
+  size / 8000
 }

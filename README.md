@@ -50,18 +50,28 @@ To measure your own, run `stet build bench/main.stet -o tmp/bench && tmp/bench 1
 bench/newspaper.stet plays three months of a large newspaper, with 5 million readers and 20 million requests a month, answered one at a time. In 10 million slots, which take 220 MB, a request takes about 60 ns. Run it with `stet build bench/newspaper.stet -o tmp/newspaper && tmp/newspaper 10000000 5000000`.
 
 ## What's proved
-These hold for any table size, secret and order of requests, at allowances of 1, 3, 5, 10 and 16. Other allowances run the same generic code, but these proofs don't cover them.
+These hold for any table size, secret and order of requests, at every allowance from 1 to 16, and at 32,767.
 
 - Nobody is blocked until they've been given their whole allowance of different articles in that month, and `remaining` is never below what an exact count would leave. So each month starts with every credit.
-- An article that was allowed can be reopened at no cost, until its reader loses their slot.
-- An article whose fingerprint is new to the reader costs exactly one credit, and is refused if there's none left.
-- A request leaves every other reader's record as it was, unless it's a newcomer's and takes their slot. A reader of this month is evicted only if both buckets are full, and nobody in them has been charged for fewer articles.
-- `open` changes only its reader's two buckets, never allocates, and always finishes.
+- An article that was allowed can be reopened at no cost, until its reader loses their slot. A reread or a refusal changes nothing in the table.
+- An article whose fingerprint is new to the reader costs exactly one credit, and is refused if there's none left. Until a reader loses their slot, the articles that they're given have no more different fingerprints than the allowance.
+- A request leaves every other record as it was, except the one in the slot that a newcomer takes. So it wipes one at most, even if several tie or are from other months.
+- A record of the request's month, or of the next, is wiped only if both buckets are full of such records, and none of them has fewer articles.
+- `open`, `remaining` and `prefetch` read only their reader's two buckets, and `open` changes only those. So nothing is swept.
+- Those three never allocate or free memory, and always finish. `new` makes the slots that were asked for, and fewer than 8 more.
 - No call panics, apart from `new` with no slots, an allowance that's out of range or too little memory.
 
-## What's only tested
-- That the hashes spread readers evenly and tell articles apart, which is what keeps evictions and free articles rare. The proofs would hold for a bad hash too.
-- That every answer matches the plain version in tests/plain.tests, down to which articles collide and who loses a tie.
-- That tasks which share a meter through a port get one allowance between them.
+### Where the proofs stop
+- **Other allowances.** Stet proves generic code one size at a time. At another allowance, your own program's release proves that the package can't panic, or else refuses to build. To prove the rest at 42, say, run `slow/allowances.sh 42`. With no arguments it proves 17 to 65, and those around each larger power of two, but it isn't part of the gate.
+- **Reads.** That proof is about calls of `touch`. The compiler keeps the list of buckets private to table.stet, but that each of its methods calls `touch` is only plain from its few lines. Comparing whole tables with `==` would go around it too.
+- **The hashes.** The proofs would hold for a bad hash, even one that made every article free.
+- **The caller's month and ids** are taken as given. NOTES.md says what a wrong month can do.
 
-That `open` also reads only those two buckets is plain from its code, but is neither proved nor tested.
+`new`'s limits on the slots and the allowance are checked at run time, unless your program's build proves them.
+
+## What's only tested
+- That the hashes spread readers evenly and tell articles apart, at the rate given above, which is what keeps evictions and free articles rare.
+- That every answer matches the plain version in tests/plain.tests, down to which articles collide and who loses a tie.
+- That a program which imports the package can be released, and then spends each allowance to the last credit. test/importer.sh tries eight allowances from 1 to 32,767.
+- That a slot takes the bytes given above.
+- That tasks which share a meter through a port get one allowance between them.

@@ -1,6 +1,6 @@
 #!/bin/sh
 # Proves every claim at the allowances that are its arguments, as well as at those in proved.stet.
-# With none, it takes 17 to 64, and those around each larger power of two, which takes some minutes.
+# With none, it takes 17 to 65, and those around each larger power of two, which takes some minutes.
 # Run it from the project's top. It works in a copy, so that proofs/ doesn't change.
 set -e
 if [ $# = 0 ]; then

@@ -1,5 +1,7 @@
 import bytes
 
+const clock_reset = YearMonth { year: 1970, month: 1 }
+const november = YearMonth { year: 2026, month: 11 }
 const december = YearMonth { year: 2026, month: 12 }
 const january = YearMonth { year: 2027, month: 1 }
 const ann = Reader(1)
@@ -130,12 +132,39 @@ test "an evicted reader gets a whole allowance again, and loses their free rerea
   expect meter.open(ann, Article(9), january) == blocked
 }
 
-// This is the last open question in NOTES.md.
-test "a request with the wrong month can take a reader's slot, though others were never used" {
+test "a request from months ago takes a slot that was never used, and not a reader's" {
   var meter = tiny()
   meter.read(ann, 3, january)
-  wrong = each(YearMonth { year: 2026, month: 11 }, YearMonth { year: 2027, month: 2 })
-  expect meter.open(bob, Article(1), wrong) == allowed(2)
+  expect meter.open(bob, Article(1), each(november, clock_reset)) == allowed(2)
+  expect meter.open(ann, Article(1), january) == allowed(0)
+}
+
+test "a request from years ago takes an expired slot, and not a reader's" {
+  var meter = tiny()
+  for id in 10..18 { meter.read(Reader(u64(id)), 3, december) }
+  meter.read(ann, 1, january)
+  expect meter.open(bob, Article(1), clock_reset) == allowed(2)
+  expect meter.remaining(ann, january) == 2
+}
+
+test "a request from months ago spares the reader with more articles" {
+  var meter = tiny()
+  lightest = each(0..8)
+  for id in 0..8 {
+    meter.read(Reader(u64(id)), if id == lightest { 2 } else { 3 }, january)
+  }
+
+  expect meter.open(Reader(99), Article(1), november) == allowed(2)
+  for id in 0..8 {
+    expect meter.remaining(Reader(u64(id)), january) == if id == lightest { 3 } else { 0 }
+  }
+}
+
+// This is the last open question in NOTES.md.
+test "a request from a later month can take a reader's slot, though others were never used" {
+  var meter = tiny()
+  meter.read(ann, 3, january)
+  expect meter.open(bob, Article(1), YearMonth { year: 2027, month: 2 }) == allowed(2)
   expect meter.remaining(ann, january) == 3
 }
 

@@ -171,6 +171,22 @@ pub spec fn Bucket.slot_of<allowance>(self, reader: u64, month: Month) -> Slot? 
   none
 }
 
+// Whether a request in the month `now` may spare this slot, and wipe a record from `its_month` that
+// has `lost` articles. The slot has to be from `now` or the month after, or else be newer than that
+// record, or as new and with no fewer articles.
+pub spec fn Bucket.may_outlast<allowance>(
+  self,
+  slot: Slot,
+  now: Month,
+  its_month: Month,
+  lost: Size,
+) -> Bool {
+  month = @stamps[slot].month()
+  now <= month <= now + 1
+    or month > its_month
+    or (month == its_month and @paid_in(slot).size >= lost)
+}
+
 // The fingerprints that a slot's reader was charged for, in order.
 pub spec fn Bucket.paid_in<allowance>(self, slot: Slot) -> [Fingerprint] {
   @fingerprints[slot][..@stamps[slot].count()]

@@ -101,6 +101,20 @@ pub inline fn Meter.open<allowance>(
     }
   }
 
+  // A record from after next month is wiped only if there's no empty slot or staler record to take
+  // instead. So a server whose clock is behind doesn't cost today's readers their slots.
+  claim every other: Reader, its_month: YearMonth {
+    lost = (old self).paid(other, its_month).size
+    ours = month_number(month)
+    theirs = month_number(its_month)
+    if theirs > ours + 1 and @paid(other, its_month).size < lost {
+      every slot in 0..slots_per_bucket {
+        (old @table).bucket(own.left).may_outlast(slot, ours, theirs, lost)
+          and (old @table).bucket(own.right).may_outlast(slot, ours, theirs, lost)
+      }
+    }
+  }
+
   claim never allocates
   claim never frees
   claim terminates

@@ -6,7 +6,7 @@ import time { YearMonth }
 // There are few values of each, so that requests overlap and eight slots overflow.
 type FewReaders = u64 where it < 12
 type FewArticles = u64 where it < 7
-type FewMonths = Int where 1 <= it <= 3
+type FewMonths = Int where 1 <= it <= 5
 data Request { reader: FewReaders, article: FewArticles, month: FewMonths }
 
 fn month_of(number: FewMonths) -> YearMonth { YearMonth { year: 2027, month: number } }
@@ -29,10 +29,10 @@ fn open_exactly(edit ledger: Ledger, request: Request, allowance: Size) -> Decis
 // are in order, but a tenth of the requests are from any of them.
 fn traffic(seed: u64) -> List<Request> {
   var rng = random.new(seed)
-  List.filled_by(300, at => Request {
+  List.filled_by(500, at => Request {
     reader: u64(rng.below(12)),
     article: u64(rng.below(7)),
-    month: if rng.chance(0.1) { 1 + rng.below(3) } else { 1 + at / 100 },
+    month: if rng.chance(0.1) { 1 + rng.below(5) } else { 1 + at / 100 },
   })
 }
 
@@ -72,9 +72,13 @@ test "with room to spare, every answer is exact" (seed: u64, requests: [Request]
   }
 }
 
-// A slot from an earlier month is empty, and so is one from after next month (NOTES.md).
-fn articles_lost(month: Int, articles: Set<u64>, now: Int) -> Int {
-  if month == now or month == now + 1 { articles.size } else { 0 }
+const no_loss = (0, 0, 0)
+
+// What it costs to wipe a record, where less gives way first. One from an earlier month is empty.
+// Those from after next month come next, and the oldest of them first (NOTES.md).
+fn loss(month: Int, articles: Set<u64>, now: Int) -> (Int, Int, Int) {
+  if month < now { return no_loss }
+  if month > now + 1 { (1, month, articles.size) } else { (2, 0, articles.size) }
 }
 
 // The spec doesn't say who loses a tie, so the model sees who was forgotten and judges the choice.
@@ -82,8 +86,8 @@ test "in eight slots, only a fair eviction changes an answer" (seed: u64, reques
   var meter = Meter<3>.new(8, fixed_secret), ledger = Ledger()
   for request in requests + traffic(seed) {
     is_newcomer = not ledger.has((request.reader, request.month))
-    losses = ledger.map((key, articles) => articles_lost(key.1, articles, request.month))
-    least = if ledger.size < 8 { 0 } else { losses.min() else panic("the ledger is full") }
+    losses = ledger.map((key, articles) => loss(key.1, articles, request.month))
+    least = if ledger.size < 8 { no_loss } else { losses.min() else panic("the ledger is full") }
     expect send(edit meter, request) == open_exactly(edit ledger, request, 3)
 
     var forgotten = 0
@@ -92,7 +96,7 @@ test "in eight slots, only a fair eviction changes an answer" (seed: u64, reques
       remaining = meter.remaining(Reader(reader), month_of(month))
       if remaining == 3 - articles.size { continue }
       expect remaining == 3 and is_newcomer
-      expect articles_lost(month, articles, request.month) == least
+      expect loss(month, articles, request.month) == least
       _ = ledger.swap_remove((reader, month))
       forgotten += 1
     }

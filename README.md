@@ -57,6 +57,7 @@ These hold for any table size, secret and order of requests, at every allowance 
 - An article whose fingerprint is new to the reader costs exactly one credit, and is refused if there's none left. Until a reader loses their slot, the articles that they're given have no more different fingerprints than the allowance.
 - A request leaves every other record as it was, except the one in the slot that a newcomer takes. So it wipes one at most, even if several tie or are from other months.
 - A record of the request's month, or of the next, is wiped only if both buckets are full of such records, and none of them has fewer articles.
+- A record of any later month is wiped only if neither bucket has an empty slot, so a server whose clock is behind doesn't wipe today's readers while it has room. Of several such records the oldest goes first, and then the one with the fewest articles.
 - `open`, `remaining` and `prefetch` read only their reader's two buckets, and `open` changes only those. So nothing is swept.
 - Those three never allocate or free memory, and always finish. `new` makes the slots that were asked for, and fewer than 8 more.
 - No call panics, apart from `new` with no slots, an allowance that's out of range or too little memory.

@@ -76,21 +76,17 @@ pub inline fn Bucket.find<allowance>(self, reader: u64, month: Month) -> Slot? {
 
 // Returns the first slot that's empty in this month, or a number past the last if none is.
 pub inline fn Bucket.first_empty<allowance>(self, month: Month) -> Size {
-  claim if result < slots_per_bucket { @weight(result, month) == 0 }
+  claim if result < slots_per_bucket { @month_in(result) < month }
 
   var mask: u32 = 0
   for slot in 0..slots_per_bucket {
-    mask |= if not @stamps[slot].is_occupied(month) { u32(1) << slot } else { 0 }
+    mask |= if @stamps[slot].is_empty(month) { u32(1) << slot } else { 0 }
   }
 
   mask.trailing_zeros()
 }
 
-pub fn Bucket.weight<allowance>(self, slot: Slot, month: Month) -> Count {
-  claim result == if month <= @stamps[slot].month() <= month + 1 { @paid_in(slot).size } else { 0 }
-
-  @stamps[slot].weight(month)
-}
+pub fn Bucket.rank<allowance>(self, slot: Slot, month: Month) -> Int { @stamps[slot].rank(month) }
 
 pub fn Bucket.remaining<allowance>(self, slot: Slot) -> Size { allowance - @stamps[slot].count() }
 
@@ -171,6 +167,14 @@ pub spec fn Bucket.slot_of<allowance>(self, reader: u64, month: Month) -> Slot? 
   none
 }
 
+// The month of a slot's record, or 0 if it was never used.
+pub spec fn Bucket.month_in<allowance>(self, slot: Slot) -> u32 { @stamps[slot].month() }
+
+// How many articles a slot has, if they're from this month or the next. Otherwise it's 0.
+pub spec fn Bucket.weight<allowance>(self, slot: Slot, month: Month) -> Int {
+  if month <= @month_in(slot) <= month + 1 { @paid_in(slot).size } else { 0 }
+}
+
 // Whether a request in the month `now` may spare this slot, and wipe a record from `its_month` that
 // has `lost` articles. The slot has to be from `now` or the month after, or else be newer than that
 // record, or as new and with no fewer articles.
@@ -181,7 +185,7 @@ pub spec fn Bucket.may_outlast<allowance>(
   its_month: Month,
   lost: Size,
 ) -> Bool {
-  month = @stamps[slot].month()
+  month = @month_in(slot)
   now <= month <= now + 1
     or month > its_month
     or (month == its_month and @paid_in(slot).size >= lost)

@@ -192,7 +192,7 @@ inline fn Meter.vacancy<allowance>(self, home: Home, month: Month) -> Place? {
   proved require home.left < home.right < @table.size()
   claim if result is some(place) {
     (place.bucket == home.left or place.bucket == home.right)
-      and @table.bucket(place.bucket).weight(place.slot, month) == 0
+      and @table.bucket(place.bucket).month_in(place.slot) < month
   }
 
   left = @table.bucket(home.left).first_empty(month)
@@ -201,21 +201,21 @@ inline fn Meter.vacancy<allowance>(self, home: Home, month: Month) -> Place? {
   Place { bucket: if left <= right { home.left } else { home.right }, slot }
 }
 
-// The slot with the fewest articles, and among equals the first in that same order. Each slot's
-// position goes below its weight in one number, so a minimum picks it with no branch.
+// The slot with the lowest rank, and among equals the first in that same order. Each slot's
+// position goes below its rank in one number, so a minimum picks it with no branch.
 inline fn Meter.lightest<allowance>(self, home: Home, month: Month) -> Place {
   proved require home.left < home.right < @table.size()
   claim result.bucket == home.left or result.bucket == home.right
   claim every slot in 0..slots_per_bucket {
-    weight = @table.bucket(result.bucket).weight(result.slot, month)
-    weight <= @table.bucket(home.left).weight(slot, month)
-      and weight <= @table.bucket(home.right).weight(slot, month)
+    rank = @table.bucket(result.bucket).rank(result.slot, month)
+    rank <= @table.bucket(home.left).rank(slot, month)
+      and rank <= @table.bucket(home.right).rank(slot, month)
   }
 
-  var best = u32.max_value()
+  var best = Int.max_value()
   for slot in 0..slots_per_bucket {
-    left = u32(@table.bucket(home.left).weight(slot, month)) * choices + 2 * u32(slot)
-    right = u32(@table.bucket(home.right).weight(slot, month)) * choices + 2 * u32(slot) + 1
+    left = @table.bucket(home.left).rank(slot, month) * choices + 2 * slot
+    right = @table.bucket(home.right).rank(slot, month) * choices + 2 * slot + 1
     best = min(best, min(left, right))
   }
 

@@ -13,6 +13,9 @@ pub type Count = Int where 0 <= it <= max_count
 // loads an array of numbers as one vector.
 pub type Stamp = distinct u32
 
+// Where the ranks of slots that are in use begin, which is above every stamp.
+const in_use = 1 << 32
+
 pub fn month_number(month: YearMonth) -> Month {
   claim result == month.year * 12 + month.month
 
@@ -39,19 +42,15 @@ pub fn Stamp.charged(self) -> Stamp {
   Stamp(u32(self) + 1)
 }
 
-// Whether a request in this month has to count the slot as someone's.
+// Whether the slot is empty in this month, because it was never used or its own month is over.
+pub fn Stamp.is_empty(self, month: Month) -> Bool { @month() < month }
+
+// Orders slots for a newcomer in this month, who takes the one with the lowest rank.
 //
-// Next month's slots count, so that a request that's late across midnight doesn't take one for
-// empty. Any later month came from a wrong clock, and mustn't hold its slot for years.
-pub fn Stamp.is_occupied(self, month: Month) -> Bool {
-  claim result == (month <= @month() <= month + 1)
-
-  @month() -% month <= 1
-}
-
-// How many articles a request in this month would wipe out by taking the slot. 0 means it's empty.
-pub fn Stamp.weight(self, month: Month) -> Count {
-  claim result == if month <= @month() <= month + 1 { @count() } else { 0 }
-
-  @count() * Int(@is_occupied(month))
+// This month's come last, by their count. So do next month's, which a request that's late across
+// midnight has to respect. Any later month means that one of two clocks is wrong, and those go
+// sooner, oldest first. If the slot's clock was ahead, it then can't keep out today's readers. If
+// the request's is behind, it takes an expired slot before one of theirs.
+pub fn Stamp.rank(self, month: Month) -> Int {
+  if @month() -% month <= 1 { in_use + @count() } else { Int(u32(self)) }
 }

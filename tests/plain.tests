@@ -35,14 +35,17 @@ fn Plain.find(self, reader: u64, month: YearMonth) -> Int? {
   none
 }
 
-fn Plain.weight(self, at: Int, month: YearMonth) -> Int {
-  entry = @entries.get(at) else return 0
-  if 0 <= month.months_until(entry.month) <= 1 { entry.paid.size } else { 0 }
+// Empty slots go first, then those from after next month, and last those that are in use.
+fn Plain.rank(self, at: Int, month: YearMonth) -> (Int, Int, Int) {
+  entry = @entries.get(at) else return (0, 0, 0)
+  ahead = month.months_until(entry.month)
+  if ahead < 0 { return (0, 0, 0) }
+  if ahead > 1 { (1, ahead, entry.paid.size) } else { (2, 0, entry.paid.size) }
 }
 
 fn Plain.open(edit self, reader: u64, article: u64, month: YearMonth) -> Decision {
   if @find(reader, month) is none {
-    lightest = @choices(reader).sorted_by(at => @weight(at, month))[0]
+    lightest = @choices(reader).sorted_by(at => @rank(at, month))[0]
     @entries[lightest] = Entry { reader, month, paid: [] }
   }
 

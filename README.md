@@ -65,6 +65,7 @@ These hold for any table size, secret and order of requests, at every allowance 
 ### Where the proofs stop
 - **Other allowances.** Stet proves generic code one size at a time. At another allowance, your own program's release proves that the package can't panic, or else refuses to build. To prove the rest at 42, say, run `slow/allowances.sh 42`. With no arguments it proves 17 to 65, and those around each larger power of two, but it isn't part of the gate.
 - **Reads.** That proof is about calls of `touch`. The compiler keeps the list of buckets private to table.stet, but that each of its methods calls `touch` is only plain from its few lines. Comparing whole tables with `==` would go around it too.
+- **Allocation.** The compiler checks that here, for native code. It doesn't check it again in your program, or for JavaScript.
 - **The hashes.** The proofs would hold for a bad hash, even one that made every article free.
 - **The caller's month and ids** are taken as given. NOTES.md says what a wrong month can do.
 

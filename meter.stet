@@ -4,8 +4,8 @@
 //     decision = free.open(Reader(cookie), Article(id), date.year_month())
 //     if decision.is_allowed { show(decision.remaining) } else { ask_to_subscribe() }
 //
-// Whatever the table gets wrong, by a collision or an eviction, it gets wrong in the reader's
-// favor.
+// Neither a collision nor an eviction leaves a reader with fewer credits than an exact count would.
+// An evicted reader starts the month again, so their earlier articles are no longer free to reread.
 
 pub module
 

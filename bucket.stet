@@ -9,6 +9,10 @@ pub type Fingerprint = u16
 // The answer to a request. `remaining` counts the credits that are left after it.
 pub data Decision { is_allowed: Bool, remaining: Size }
 
+// What a slot holds, in a form that doesn't depend on the allowance.
+pub data Record { reader: u64, month: Month, articles: List<Fingerprint> }
+  where 1 <= articles.size <= max_count
+
 // Each field has one item for each slot, so that a search compares four readers at once.
 pub type Bucket<allowance> {
   // These are whole ids. Two readers who shared a short tag would spend each other's credits.
@@ -89,6 +93,17 @@ pub inline fn Bucket.first_empty<allowance>(self, month: Month) -> Size {
 pub fn Bucket.rank<allowance>(self, slot: Slot, month: Month) -> Int { @stamps[slot].rank(month) }
 
 pub fn Bucket.remaining<allowance>(self, slot: Slot) -> Size { allowance - @stamps[slot].count() }
+
+// Returns a copy of a slot's record, unless the slot is empty in this month.
+pub fn Bucket.record<allowance>(self, slot: Slot, month: Month) -> Record? {
+  stamp = @stamps[slot]
+  if stamp.count() == 0 or stamp.is_empty(month) { return none }
+  Record {
+    reader: @readers[slot],
+    month: try Month.of(stamp.month()),
+    articles: copy @fingerprints[slot][..stamp.count()],
+  }
+}
 
 // Gives a slot to a reader who's opening their first article of the month.
 pub inline fn Bucket.start<allowance>(

@@ -2,6 +2,8 @@
 //
 // The hash is fast rather than cryptographic. Whoever works it out can only win free articles, as
 // they could by clearing a cookie, and can't slow a request down or get anyone blocked.
+//
+// Saves depend on these exact hashes, and later releases have to read them (save_format.stet).
 import ./bucket { Fingerprint }
 
 // Where a reader may be kept. One bucket is in each half of the table, so they always differ.

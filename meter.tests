@@ -123,7 +123,6 @@ test "a clock that was years ahead blocks nobody, and holds no slots" {
   expect every id in 0..8 { meter.remaining(Reader(u64(id)), january) == 2 }
 }
 
-// This is the first open question in NOTES.md.
 test "an evicted reader gets a whole allowance again, and loses their free rereads" {
   var meter = tiny()
   expect meter.open(ann, Article(9), january) == allowed(2)
@@ -160,7 +159,6 @@ test "a request from months ago spares the reader with more articles" {
   }
 }
 
-// This is the last open question in NOTES.md.
 test "a request from a later month can take a reader's slot, though others were never used" {
   var meter = tiny()
   meter.read(ann, 3, january)

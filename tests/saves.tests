@@ -1,0 +1,50 @@
+// What the tests of saving and restoring share.
+import codec
+import meter { Article, Meter, Reader }
+import time { YearMonth }
+
+pub const december = YearMonth { year: 2026, month: 12 }
+pub const january = YearMonth { year: 2027, month: 1 }
+pub const february = YearMonth { year: 2027, month: 2 }
+pub const ann = Reader(1)
+pub const bob = Reader(2)
+pub const cy = Reader(3)
+
+// None of the tests' articles collide under this secret.
+pub const fixed_secret: u64 = 0x0123_4567_89ab_cdef
+
+// A save of version 1, which was put together outside Stet from save_format.stet's description.
+// Every later release has to read it, so never change it.
+//
+// In 1,000 slots, Ann opened 101 and 102 in January, Bob 101 to 103, and Cy 101 in February.
+pub fn sample() -> List<u8> {
+  hex = [
+    "4d45544552534156 0100 efcdab8967452301 fa00000000000000 055f0000",
+    "0300 0200000000000000 055f0000 00 a049 d9e1 f570",
+    "0100 0300000000000000 065f0000 00 3f1d",
+    "0200 0100000000000000 055f0000 00 07f1 10ad",
+    "0000 a7e205f0",
+  ]
+
+  codec.from_hex(hex.join("").replace(" ", "")) else panic("it's all hex")
+}
+
+// Opens `count` articles, from 101 up.
+pub fn open_some<allowance>(
+  edit free: Meter<allowance>,
+  reader: Reader,
+  count: Size,
+  month: YearMonth = january,
+) {
+  for id in 101..101 + count { expect free.open(reader, Article(u64(id)), month).is_allowed }
+}
+
+pub fn pieces<allowance>(free: Meter<allowance>, month: YearMonth = january) -> List<List<u8>> {
+  var save = free.begin_save(month), made = List<List<u8>>()
+  while free.next_piece(edit save) is some(piece) { made.push(piece) }
+  made
+}
+
+pub fn saved<allowance>(free: Meter<allowance>, month: YearMonth = january) -> List<u8> {
+  pieces(free, month).flat_map(piece => piece)
+}

@@ -20,7 +20,7 @@
 // the format too.
 import crc { crc32 }
 import ./bucket { Record, slots_per_bucket }
-import ./stamp { Month }
+import ./stamp { Count, Month }
 
 const magic = "METERSAV"
 const version = 1
@@ -53,4 +53,105 @@ pub fn put_entry(edit out: List<u8>, entry: Entry) {
 pub fn put_end(edit out: List<u8>, checksum: u32) {
   out.put_le16(0)
   out.put_le32(crc32(checksum, out))
+}
+
+// Why some bytes can't be restored. Damage can also look like any of the other four.
+pub type Refusal = not_a_save | unknown_version(u16) | cut_short | runs_on | damaged
+
+pub Refusal is Shown {
+  fn text(self) -> Text {
+    match self {
+      :not_a_save => "this isn't a meter's save"
+      :unknown_version(number) => "the save is of version {number}, which this release can't read"
+      :cut_short => "the save is cut short"
+      :runs_on => "there are more bytes after the end of the save"
+      :damaged => "the save is damaged"
+    }
+  }
+}
+
+pub type Item = header(Header) | entry(Entry)
+
+// What comes next in a save.
+type Part = magic | version | header | count | entry(ArticleCount) | checksum | nothing
+type ArticleCount = Count where it >= 1
+
+fn Part.size(self) -> Size {
+  match self {
+    :magic => magic.size
+    :version | :count => 2
+    :header => 20
+    :entry(count) => 13 + 2 * count
+    :checksum => 4
+    :nothing => 0
+  }
+}
+
+// Reads a save from bytes that are cut anywhere. It holds only the part that it's in the middle of,
+// and `checksum` covers those before that one.
+pub type Decoder { part: Part = :magic, held: List<u8> = [], checksum: u32 = 0 }
+
+pub fn Decoder.new() -> Decoder { Decoder {} }
+
+// Takes bytes up to the end of the current part. Returns how many it took, and the item that they
+// completed, if any. No item can be trusted until the decoder `is_finished`.
+pub fn Decoder.read(edit self, bytes: [u8]) -> (Size, Item?) fails Refusal {
+  require not bytes.is_empty()
+  claim if succeeds { 1 <= result.0 <= bytes.size }
+
+  wanted = @part.size() - @held.size
+  if wanted <= 0 { fail :runs_on }
+  taken = min(wanted, bytes.size)
+  @held.extend(bytes[..taken])
+  if @part is :magic and not magic.bytes.starts_with(@held) { fail :not_a_save }
+  if taken < wanted { return (taken, none) }
+
+  (next, item) = parse(@part, @held, @checksum)
+  @part = next
+  @checksum = crc32(@checksum, @held)
+  @held.clear()
+  (taken, item)
+}
+
+// Whether the whole save has been read, and its checksum was right.
+pub fn Decoder.is_finished(self) -> Bool { @part is :nothing }
+
+// Returns the part that follows this one, and the item that this one holds.
+fn parse(part: Part, bytes: [u8], checksum: u32) -> (Part, Item?) fails Refusal {
+  require bytes.size == part.size()
+
+  match part {
+    :magic => (:version, none)
+    :version if bytes.load_le16(0) == version => (:header, none)
+    :version => fail :unknown_version(bytes.load_le16(0))
+    :header => (:count, :header(parse_header(bytes) else fail :damaged))
+    :count if bytes.load_le16(0) == 0 => (:checksum, none)
+    :count => (:entry(ArticleCount.of(bytes.load_le16(0)) else fail :damaged), none)
+    :entry(count) => (:count, :entry(parse_entry(bytes, count) else fail :damaged))
+    :checksum if bytes.load_le32(0) == checksum => (:nothing, none)
+    :checksum => fail :damaged
+    :nothing => fail :runs_on
+  }
+}
+
+fn parse_header(bytes: [u8]) -> Header? {
+  require bytes.size == Part.header.size()
+
+  Header {
+    secret: bytes.load_le64(0),
+    buckets: try Size.of(bytes.load_le64(8)),
+    month: try Month.of(bytes.load_le32(16)),
+  }
+}
+
+fn parse_entry(bytes: [u8], count: ArticleCount) -> Entry? {
+  require bytes.size == Part.entry(count).size()
+
+  record = Record {
+    reader: bytes.load_le64(0),
+    month: try Month.of(bytes.load_le32(8)),
+    articles: bytes[13..].load_le16s(article => article),
+  }
+
+  Entry { record, position: try Position.of(bytes[12]) }
 }

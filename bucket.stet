@@ -13,6 +13,8 @@ pub data Decision { is_allowed: Bool, remaining: Size }
 pub data Record { reader: u64, month: Month, articles: List<Fingerprint> }
   where 1 <= articles.size <= max_count
 
+pub fn Record.stamp(self) -> Stamp { Stamp.new(@month, @articles.size) }
+
 // Each field has one item for each slot, so that a search compares four readers at once.
 pub type Bucket<allowance> {
   // These are whole ids. Two readers who shared a short tag would spend each other's credits.
@@ -103,6 +105,17 @@ pub fn Bucket.record<allowance>(self, slot: Slot, month: Month) -> Record? {
     month: try Month.of(stamp.month()),
     articles: copy @fingerprints[slot][..stamp.count()],
   }
+}
+
+// Gives a slot to a record that's being restored.
+pub fn Bucket.put<allowance>(edit self, slot: Slot, record: Record) {
+  require record.articles.size <= allowance
+  proved require @paid(record.reader, record.month).is_empty()
+
+  @readers[slot] = record.reader
+  @stamps[slot] = record.stamp()
+  @fingerprints[slot] = [record.articles[0]; allowance]
+  @fingerprints[slot][..record.articles.size].copy_from(record.articles)
 }
 
 // Gives a slot to a reader who's opening their first article of the month.

@@ -11,13 +11,13 @@ pub module
 
 must not panic
 
-part saving
+part saving, restoring
 
 import crc { crc32 }
 import time { YearMonth }
-import ./bucket { Fingerprint, Slot, slots_per_bucket }
+import ./bucket { Fingerprint, Record, Slot, slots_per_bucket }
 import ./hashing { Home }
-import ./save_format { Entry, Header }
+import ./save_format { Decoder, Entry, Header }
 import ./stamp { Month, month_number }
 import ./table { Table, touch }
 

@@ -27,6 +27,8 @@ const version = 1
 
 pub data Header { secret: u64, buckets: Size, month: Month }
 
+pub fn Header.slots(self) -> Int { @buckets * slots_per_bucket }
+
 // One of the eight slots that a reader can be in.
 pub type Position = Int where 0 <= it < 2 * slots_per_bucket
 

@@ -1,6 +1,6 @@
 // What the tests of saving and restoring share.
 import codec
-import meter { Article, Meter, Reader }
+import meter { Article, Decision, Meter, Reader, Restore, Restored }
 import time { YearMonth }
 
 pub const december = YearMonth { year: 2026, month: 12 }
@@ -9,6 +9,9 @@ pub const february = YearMonth { year: 2027, month: 2 }
 pub const ann = Reader(1)
 pub const bob = Reader(2)
 pub const cy = Reader(3)
+pub const blocked = Decision { is_allowed: false, remaining: 0 }
+
+pub fn allowed(remaining: Size) -> Decision { Decision { is_allowed: true, remaining } }
 
 // None of the tests' articles collide under this secret.
 pub const fixed_secret: u64 = 0x0123_4567_89ab_cdef
@@ -47,4 +50,14 @@ pub fn pieces<allowance>(free: Meter<allowance>, month: YearMonth = january) -> 
 
 pub fn saved<allowance>(free: Meter<allowance>, month: YearMonth = january) -> List<u8> {
   pieces(free, month).flat_map(piece => piece)
+}
+
+pub fn restored<allowance>(
+  save: [u8],
+  slots: Size = 1000,
+  chunk_size: Int = 4096,
+) -> Restored<allowance> {
+  var restore = Restore<allowance>.new(slots)
+  for chunk in save.chunks(chunk_size) { restore.feed(chunk) }
+  restore.finish()
 }

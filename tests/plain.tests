@@ -25,6 +25,11 @@ fn Plain.choices(self, reader: u64) -> List<Int> {
   [0, 1, 2, 3].flat_map(slot => [4 * left + slot, 4 * right + slot])
 }
 
+// The same for other tests, in a table of this many slots.
+pub fn choices_in(slots: Size, secret: u64, reader: u64) -> List<Int> {
+  Plain { allowance: 1, half: slots.ceil_div(8), secret }.choices(reader)
+}
+
 fn Plain.find(self, reader: u64, month: YearMonth) -> Int? {
   for at in @choices(reader) {
     if @entries.get(at) is some(entry) and entry.reader == reader and entry.month == month {

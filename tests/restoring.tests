@@ -1,5 +1,5 @@
 // The numbered cases are those of the ticket "Keep the month's counts across a restart".
-import meter { Article, Meter, Reader, Restore, Restored }
+import meter { Article, Meter, Reader, Refusal, Restore }
 import random
 import ./saves { allowed, ann, blocked, bob, cy, december, february, fixed_secret, january }
 import ./saves { open_some, restored, sample, saved }
@@ -117,4 +117,15 @@ test "a save of version 1 is still read" {
   expect new.meter.open(bob, Article(103), january) == allowed(0)
   expect new.meter.open(bob, Article(104), january) == blocked
   expect new.meter.open(cy, Article(101), february) == allowed(2)
+}
+
+test "a refusal says why" {
+  reasons: List<Refusal> = [:not_a_save, :unknown_version(2), :cut_short, :runs_on, :damaged]
+  expect reasons.map(reason => "{reason}") == [
+    "this isn't a meter's save",
+    "the save is of version 2, which this release can't read",
+    "the save is cut short",
+    "there are more bytes after the end of the save",
+    "the save is damaged",
+  ]
 }

@@ -1,0 +1,93 @@
+// Saves that no meter wrote, but whose checksums are right.
+import crc { crc32 }
+import meter { Article, Reader }
+import ./saves { february, january, open_some, restored, sample }
+
+const january_number = 2027 * 12 + 1
+
+// There are few values of each, so that entries clash. Month 0 is the December before the save.
+type FewReaders = u64 where it < 12
+type FewMonths = Int where 0 <= it <= 4
+type Position = u8 where it < 8
+type Marks = List<u16> where 1 <= it.size <= 4
+data Forged { reader: FewReaders, month: FewMonths, position: Position, marks: Marks }
+
+fn sealed(take body: List<u8>) -> List<u8> {
+  body.put_le32(crc32(0, body))
+  body
+}
+
+fn forge(buckets: u64, entries: [Forged]) -> List<u8> {
+  var out = concat(["METERSAV", [1, 0], u64(7).le_bytes(), buckets.le_bytes()])
+  out.put_le32(january_number)
+  for entry in entries {
+    out.put_le16(u16(entry.marks.size))
+    out.put_le64(entry.reader)
+    out.put_le32(u32(january_number - 1 + entry.month))
+    out.push(entry.position)
+    for mark in entry.marks { out.put_le16(mark) }
+  }
+
+  sealed(out + [0, 0])
+}
+
+fn in_january(reader: FewReaders, marks: Marks) -> Forged {
+  Forged { reader, month: 1, position: 0, marks }
+}
+
+test "a record that's charged twice for one article is refused" {
+  expect restored<3>(forge(2, [in_january(1, [10, 20, 10])])) fails :damaged
+}
+
+test "a record from before the save's month is refused" {
+  expect restored<3>(forge(2, [Forged { ..in_january(1, [10]), month: 0 }])) fails :damaged
+}
+
+test "more records than the table had slots are refused" {
+  entries = List.filled_by(9, id => in_january(u64(id), [10]))
+  expect restored<3>(forge(2, entries[..8])).kept == 8
+  expect restored<3>(forge(2, entries)) fails :damaged
+}
+
+test "records that name one slot don't overwrite each other" {
+  new = restored<3>(forge(2, [in_january(1, [10]), in_january(2, [10, 20])]), slots: 8)
+  expect new.kept == 2 and new.left_out == 0
+  expect new.meter.remaining(Reader(1), january) == 2
+  expect new.meter.remaining(Reader(2), january) == 1
+}
+
+test "the save's own size doesn't decide what's allocated" {
+  expect restored<3>(forge(1 << 56, [in_january(1, [10])]), slots: 8).kept == 1
+}
+
+test "a made-up save gives a meter that works, or none" (entries: [Forged]) {
+  var new = restored<3>(forge(each(2, 100), entries), slots: each(8, 400)) catch reason {
+    expect reason == :damaged
+    expect entries.size > 8
+      or entries.any(entry => entry.month == 0 or Set.of(entry.marks).size < entry.marks.size)
+    return
+  }
+
+  for id in 0..12 {
+    used = 3 - new.meter.remaining(Reader(u64(id)), january)
+    expect used == 0
+      or entries.any(entry => entry.reader == id and entry.month == 1 and entry.marks.size == used)
+  }
+
+  expect new.kept + new.left_out <= entries.size
+  open_some(edit new.meter, Reader(99), 3)
+  expect not new.meter.open(Reader(99), Article(1), january).is_allowed
+}
+
+test "any byte of a save can be made up" {
+  save = sample()
+  for at in 0..save.size - 4 {
+    for byte in [u8(0), 1, 2, 7, 0x7f, 0x80, 0xff] {
+      var body = copy save[..save.size - 4]
+      body[at] = byte
+      var new = restored<3>(sealed(body)) catch _ { continue }
+      expect new.kept + new.left_out <= 3
+      open_some(edit new.meter, Reader(99), 3, february)
+    }
+  }
+}

@@ -29,7 +29,83 @@ That prints `2 left`, `1 left`, `1 left`, `0 left` and `subscribe`. demo/main.st
 | `remaining(reader, month)` | Returns the credits that are left, and changes nothing. |
 | `prefetch(reader)` | Starts loading the reader's buckets, ahead of an `open`. |
 
-A meter lives in memory, so a restart gives everyone their allowance again. To share one between tasks or cores, put it behind a `locked port`, as tests/sharing.tests does.
+To share a meter between tasks or cores, put it behind a `locked port`, as tests/sharing.tests does.
+
+## Across a restart
+A meter lives in memory. To keep its counts, or to give it more slots or another allowance, save it as bytes and restore a new one from them.
+
+**A save holds the secret and readers' ids, unencrypted.** Whoever reads it can pose as those readers, and work out which articles they've opened. Keep it as private as their cookies. Its checksum only catches accidents, so whoever can write it can set anyone's count.
+
+This program, which is demo/restart.stet, restores from a file at its start, and begins empty if that fails for any reason.
+
+```stet
+import io
+import news/meter { Article, Meter, Reader, Restore }
+import siphash { siphash }
+import time { YearMonth }
+
+const slots = 1_000_000
+
+fn restore_from(file: Path) -> Meter<3> {
+  var restore = Restore<3>.new(slots)
+  io.open(file).read_with(bytes => restore.feed(bytes))
+  restored = restore.finish()
+  Log.line("kept {restored.kept} records, and left out {restored.left_out}")
+  restored.meter
+}
+
+// `save_with` replaces the file only once all of the new one is on disk, so a crash midway leaves
+// the last good save.
+fn save_to(file: Path, free: Meter<3>, month: YearMonth) {
+  var save = free.begin_save(month)
+  io.save_with(file, add => {
+    while free.next_piece(edit save) is some(piece) {
+      add(piece)  // A server can answer requests here.
+    }
+  })
+}
+
+fn main() {
+  io.make_private_folders("private")  // A save holds the secret and readers' ids.
+  var free = restore_from("private/meter.save") catch reason {
+    Log.line("beginning empty: {reason}")
+    Meter<3>.new(slots, secret: Random.bytes(8).load_le64(0))
+  }
+
+  // Each run opens the articles that its arguments name.
+  month = time.date(Clock.now()).year_month()
+  for name in Env.args() {
+    decision = free.open(Reader(1), Article(siphash([0; 16], name.text())), month)
+    Console.print(if decision.is_allowed { "{decision.remaining} left" } else { "subscribe" })
+  }
+
+  save_to("private/meter.save", free, month)
+}
+```
+
+| Call | What it does |
+|-|-|
+| `begin_save(month)` | Returns a `Save` of that month's records and all later ones. |
+| `next_piece(edit save)` | Returns the save's next bytes, which may be empty, or none once it's complete. It fails if the save was begun on a meter with another secret or size. |
+| `Restore<allowance>.new(slots)` | Begins a restore. The slots and the allowance needn't be those that were saved. |
+| `feed(bytes)` | Takes the save's next bytes, which may be cut anywhere. |
+| `finish()` | Returns the new `meter`, and how many records were `kept` and `left_out`. |
+
+`feed` and `finish` fail with a `Refusal`, which is `not_a_save`, `unknown_version`, `cut_short`, `runs_on` or `damaged`. There's then no meter, and its table is freed.
+
+Requests may be served between pieces, so a server holds its lock for one piece at a time. A record that lasts through the save is in it, with at least the articles that it had at the start. Whatever was opened after its piece was made is forgotten.
+
+With the same slots and allowance, everyone is kept. With other slots, a record is left out if both of its buckets are full and it's the first to give way. With a smaller allowance, a record that has more articles than that is left out whole. Those readers start the month again. NOTES.md has the details, and save_format.stet has the format.
+
+A save takes 36 bytes, and for each record 15 more and 2 an article. Here are ten million slots with an allowance of 5, where readers have opened three articles on average, or between four and five in the full table:
+
+| Records | The save | Saving to a file | One piece | Restoring | Peak memory |
+|-|-|-|-|-|-|
+| 10 | 246 bytes | 0.01 s | 2 µs | 0.1 s | 221 MB |
+| 5 million | 105 MB | 0.1 s | 30 µs | 1.1 s | 221 MB |
+| 10 million | 238 MB | 0.2 s | 35 µs | 2.2 s | 221 MB |
+
+A slower disk adds to those times. To measure your own, run `stet build bench/restart.stet -o tmp/restart`, then `tmp/restart save tmp/save 10000000 5000000`, and then the same with `restore`.
 
 ## Size and speed
 A reader hashes to two buckets of four slots. A slot takes 12 + 2 × allowance bytes: the reader's whole id, a stamp with the month and a count, and a 16-bit fingerprint of each article. A new article is mistaken for a reread, and so is free, about once in 65,536 tries for each article that its reader has paid for.

@@ -61,7 +61,7 @@ pub fn put_end(edit out: List<u8>, checksum: u32) {
 pub type Refusal = not_a_save | unknown_version(u16) | cut_short | runs_on | damaged
 
 pub Refusal is Shown {
-  fn text(self) -> Text {
+  fn text(self) -> LogLine {
     match self {
       :not_a_save => "this isn't a meter's save"
       :unknown_version(number) => "the save is of version {number}, which this release can't read"

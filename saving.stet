@@ -8,7 +8,7 @@ pub type Save { header: Header, next_bucket: Size = 0, checksum: u32 = 0 }
 pub data OtherMeter {}
 
 pub OtherMeter is Shown {
-  fn text(self) -> Text { "the save was begun on another meter" }
+  fn text(self) -> LogLine { "the save was begun on another meter" }
 }
 
 // How much of the table's memory is read for one piece.

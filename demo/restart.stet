@@ -1,0 +1,42 @@
+import io
+import meter { Article, Meter, Reader, Restore }
+import siphash { siphash }
+import time { YearMonth }
+
+const slots = 1_000_000
+
+fn restore_from(file: Path) -> Meter<3> {
+  var restore = Restore<3>.new(slots)
+  io.open(file).read_with(bytes => restore.feed(bytes))
+  restored = restore.finish()
+  Log.line("kept {restored.kept} records, and left out {restored.left_out}")
+  restored.meter
+}
+
+// `save_with` replaces the file only once all of the new one is on disk, so a crash midway leaves
+// the last good save.
+fn save_to(file: Path, free: Meter<3>, month: YearMonth) {
+  var save = free.begin_save(month)
+  io.save_with(file, add => {
+    while free.next_piece(edit save) is some(piece) {
+      add(piece)  // A server can answer requests here.
+    }
+  })
+}
+
+fn main() {
+  io.make_private_folders("private")  // A save holds the secret and readers' ids.
+  var free = restore_from("private/meter.save") catch reason {
+    Log.line("beginning empty: {reason}")
+    Meter<3>.new(slots, secret: Random.bytes(8).load_le64(0))
+  }
+
+  // Each run opens the articles that its arguments name.
+  month = time.date(Clock.now()).year_month()
+  for name in Env.args() {
+    decision = free.open(Reader(1), Article(siphash([0; 16], name.text())), month)
+    Console.print(if decision.is_allowed { "{decision.remaining} left" } else { "subscribe" })
+  }
+
+  save_to("private/meter.save", free, month)
+}

@@ -98,6 +98,16 @@ pub fn Bucket.remaining<allowance>(self, slot: Slot) -> Size { allowance - @stam
 
 // Returns a copy of a slot's record, unless the slot is empty in this month.
 pub fn Bucket.record<allowance>(self, slot: Slot, month: Month) -> Record? {
+  claim if result is some(record) {
+    @holds(slot, record.reader, record.month)
+      and record.month >= month
+      and record.articles == @paid_in(slot)
+  }
+
+  claim every reader: u64, its_month: Month {
+    if @holds(slot, reader, its_month) and its_month >= month { result is not none }
+  }
+
   stamp = @stamps[slot]
   if stamp.count() == 0 or stamp.is_empty(month) { return none }
   Record {
@@ -111,6 +121,17 @@ pub fn Bucket.record<allowance>(self, slot: Slot, month: Month) -> Record? {
 pub fn Bucket.put<allowance>(edit self, slot: Slot, record: Record) {
   require record.articles.size <= allowance
   proved require @paid(record.reader, record.month).is_empty()
+  claim @paid(record.reader, record.month) == record.articles
+  claim every other: u64, its_month: Month {
+    if other != record.reader or its_month != record.month {
+      @paid(other, its_month)
+        == if (old self).holds(slot, other, its_month) {
+          []
+        } else {
+          (old self).paid(other, its_month)
+        }
+    }
+  }
 
   @readers[slot] = record.reader
   @stamps[slot] = record.stamp()
@@ -217,6 +238,31 @@ pub spec fn Bucket.may_outlast<allowance>(
   now <= month <= now + 1
     or month > its_month
     or (month == its_month and @paid_in(slot).size >= lost)
+}
+
+// The same for a record of any month from `now` on. One from this month or the next only gives way
+// to another such record, with no fewer articles.
+pub spec fn Bucket.outweighs<allowance>(
+  self,
+  slot: Slot,
+  now: Month,
+  its_month: Month,
+  lost: Size,
+) -> Bool {
+  if its_month <= now + 1 {
+    @weight(slot, now) >= lost
+  } else {
+    @may_outlast(slot, now, its_month, lost)
+  }
+}
+
+pub proof fn Bucket.rank_orders<allowance>(self, record: Record, now: Month) {
+  require record.month >= now
+  claim every slot in 0..slots_per_bucket {
+    if @rank(slot, now) >= record.stamp().rank(now) {
+      @outweighs(slot, now, record.month, record.articles.size)
+    }
+  }
 }
 
 // The fingerprints that a slot's reader was charged for, in order.

@@ -42,8 +42,15 @@ pub unique type Meter<allowance> { table: Table<allowance>, secret: u64 }
     @table.bucket(home.left).paid(reader, month).is_empty()
       or @table.bucket(home.right).paid(reader, month).is_empty()
   }
+  // Nor has anyone a slot outside their buckets.
+  claim every reader: u64, month: Month {
+    home = hashing.home(@secret, reader, @table.size())
+    every at in 0..@table.size() {
+      home.has(at) or @table.bucket(at).paid(reader, month).is_empty()
+    }
+  }
 
-type Place { bucket: Size, slot: Slot }
+internal data Place { bucket: Size, slot: Slot }
 
 // How many slots a reader can be in.
 const choices = 2 * slots_per_bucket
@@ -231,13 +238,14 @@ inline fn Meter.lightest<allowance>(self, home: Home, month: Month) -> Place {
 
 // The fingerprints that the meter remembers charging a reader for in a month, in order.
 pub spec fn Meter.paid<allowance>(self, reader: Reader, month: YearMonth) -> [Fingerprint] {
-  home = @home(reader)
-  left = @table.bucket(home.left).paid(u64(reader), month_number(month))
-  if left.is_empty() {
-    @table.bucket(home.right).paid(u64(reader), month_number(month))
-  } else {
-    left
-  }
+  @held(u64(reader), month_number(month))
+}
+
+// The same, for a reader and a month as a record has them.
+internal spec fn Meter.held<allowance>(self, reader: u64, month: Month) -> [Fingerprint] {
+  home = @home(Reader(reader))
+  left = @table.bucket(home.left).paid(reader, month)
+  if left.is_empty() { @table.bucket(home.right).paid(reader, month) } else { left }
 }
 
 // The slot that has a reader's record for a month.

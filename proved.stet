@@ -2,7 +2,9 @@
 // its rule held, and is proved to return true. The package's users can't import this file.
 import time { YearMonth }
 import ./bucket { Fingerprint }
-import ./meter { Article, Meter, Reader, max_allowance }
+import ./meter { Article, Meter, Place, Reader, Restore, max_allowance }
+import ./save_format { Entry, Header, Position }
+import ./stamp { month_number }
 
 pub data Request { reader: Reader, article: Article, month: YearMonth }
 pub data Record { reader: Reader, month: YearMonth }
@@ -124,6 +126,107 @@ pub fn one_record_is_lost_at_most<allowance>(
   free.remaining(a.reader, a.month) == a_had or free.remaining(b.reader, b.month) == b_had
 }
 
+// A slot of the old meter, and the position that the save gives it.
+pub data Pick { place: Place, position: Position }
+
+// What can happen around a restart. Each meter serves requests, and records go from old to new.
+pub type Step = to_old(Request) | carry(Pick) | to_new(Request)
+
+// What a save and a restore do with one slot, apart from turning its record into bytes and back.
+inline fn carry<was, allowance>(
+  from: Meter<was>,
+  edit to: Meter<allowance>,
+  header: Header,
+  pick: Pick,
+) {
+  if pick.place.bucket >= from.header(header.month).buckets { return }
+  record = from.record_at(pick.place, header.month) else return
+  _ = to.restore(Entry { record, position: pick.position }, header)
+}
+
+// The first rule holds across a restart, into any slots. Slots may be carried over in any order,
+// any number of times, and with any requests in between.
+pub fn a_restart_blocks_nobody_early<was, allowance>(trial: Trial) -> Bool {
+  require 1 <= was <= max_allowance, 1 <= allowance <= max_allowance
+  claim result
+
+  Request { reader, article, month } = trial.last
+  var before = Meter<was>.new(trial.slots, trial.secret), given = List<Article>()
+  header = before.header(month_number(trial.saved_for))
+  var after = Meter<allowance>.new(trial.new_slots, header.secret)
+  spec var marks: [Fingerprint] = []  // There's one for each article in `given`.
+  for step in trial.steps {
+    invariant before.header(header.month).secret == header.secret
+    invariant after.header(header.month).secret == header.secret
+    invariant before.paid(reader, month).all_distinct(mark => mark)
+    invariant after.paid(reader, month).all_distinct(mark => mark)
+    invariant every mark in before.paid(reader, month) { marks.has(mark) }
+    invariant every mark in after.paid(reader, month) { marks.has(mark) }
+    invariant every each in given { marks.has(after.fingerprint(reader, each)) }
+    invariant marks.size == given.size
+
+    (request, decision) = match step {
+      :to_old(r) => (r, before.open(r.reader, r.article, r.month))
+      :to_new(r) => (r, after.open(r.reader, r.article, r.month))
+      :carry(pick) => {
+        carry(before, edit after, header, pick)
+        continue
+      }
+    }
+
+    is_theirs = request.reader == reader and request.month == month
+    if is_theirs and decision.is_allowed and not given.has(request.article) {
+      given.push(request.article)
+      spec marks = marks + [after.fingerprint(reader, request.article)]
+    }
+  }
+
+  proof pigeonhole(after.paid(reader, month), mark => mark, marks)
+  has_enough = after.remaining(reader, month) >= allowance - given.size
+  decision = after.open(reader, article, month)
+  has_enough and (decision.is_allowed or given.size >= allowance)
+}
+
+// A reader who's kept has used as many credits as before, and can reread an article at no cost.
+pub fn a_kept_record_still_counts<was, allowance>(edit before: Meter<was>, trial: Trial) -> Bool {
+  require 1 <= allowance <= max_allowance
+  claim result
+
+  Request { reader, article, month } = trial.last
+  if not before.open(reader, article, month).is_allowed { return true }
+  header = before.header(month_number(trial.saved_for))
+  var after = Meter<allowance>.new(trial.new_slots, header.secret)
+  for pick in trial.picks {
+    invariant after.header(header.month).secret == header.secret
+    invariant after.paid(reader, month).is_empty()
+      or after.paid(reader, month) == before.paid(reader, month)
+
+    carry(before, edit after, header, pick)
+  }
+
+  was_left_out = after.remaining(reader, month) == allowance
+  used = was - before.remaining(reader, month)
+  decision = after.open(reader, article, month)
+  was_left_out or (decision.is_allowed and decision.remaining == allowance - used)
+}
+
+// Once some bytes have been refused, no others can bring a meter out of that restore.
+pub fn a_refusal_is_final<allowance>(
+  take restore: Restore<allowance>,
+  first: [u8],
+  more: [u8],
+) -> Bool {
+  claim result
+
+  restore.feed(first) catch _ {
+    restore.feed(more) catch _ {}
+    _ = restore.finish() catch _ { return true }
+    return false
+  }
+
+  true
+}
+
 // What the rules above are asked about.
 pub data Trial {
   slots: Size,
@@ -132,7 +235,12 @@ pub data Trial {
   last: Request,
   a: Record,
   b: Record,
-} where slots >= 1
+  saved_for: YearMonth,
+  new_slots: Size,
+  steps: List<Step>,
+  picks: List<Pick>,
+  bytes: List<u8>,
+} where slots >= 1 and new_slots >= 1
 
 // Generic code is only proved at the allowances that it's called with, so this calls every rule and
 // every method. A new one belongs here too.
@@ -140,14 +248,19 @@ pub fn hold_at<allowance>(trial: Trial) -> Bool {
   require 1 <= allowance <= max_allowance
   claim result
 
-  Trial { slots, secret, history, last, a, b } = trial
+  Trial { slots, secret, history, last, a, b, .. } = trial
   var free = Meter<allowance>.new(slots, secret)
   free.prefetch(last.reader)
+  var save = free.begin_save(trial.saved_for)
+  _ = free.next_piece(edit save) catch _ { none }
   nobody_is_blocked_early<allowance>(slots, secret, history, last.reader, last.article, last.month)
     and rereading_is_free(edit free, last, history)
     and the_count_is_honest(edit free, last)
     and nobody_overspends(edit free, history, last.reader, last.month)
     and one_record_is_lost_at_most(edit free, last, a, b)
+    and a_restart_blocks_nobody_early<allowance, allowance>(trial)
+    and a_kept_record_still_counts<allowance, allowance>(edit free, trial)
+    and a_refusal_is_final(Restore<allowance>.new(slots), trial.bytes, trial.bytes)
 }
 
 fn hold_up_to<allowance>(trial: Trial) -> Bool {
@@ -163,5 +276,11 @@ fn hold_up_to<allowance>(trial: Trial) -> Bool {
 pub fn hold_at_these_allowances(trial: Trial) -> Bool {
   claim result
 
-  hold_up_to<16>(trial) and hold_at<max_allowance>(trial)
+  var five = Meter<5>.new(trial.slots, trial.secret)
+  hold_up_to<16>(trial)
+    and hold_at<max_allowance>(trial)
+    and a_restart_blocks_nobody_early<5, 3>(trial)
+    and a_restart_blocks_nobody_early<5, 8>(trial)
+    and a_kept_record_still_counts<5, 3>(edit five, trial)
+    and a_kept_record_still_counts<5, 8>(edit five, trial)
 }

@@ -43,12 +43,29 @@ pub fn put_header(edit out: List<u8>, header: Header) {
 }
 
 pub fn put_entry(edit out: List<u8>, entry: Entry) {
+  spec start = (old out).size
+  claim out.size == start + 15 + 2 * entry.record.articles.size and out[..start] == old out
+  claim out.load_le16(start) == entry.record.articles.size
+  claim out.load_le64(start + 2) == entry.record.reader
+  claim out.load_le32(start + 10) == entry.record.month and out[start + 14] == entry.position
+  claim every at in 0..entry.record.articles.size {
+    out.load_le16(start + 15 + 2 * at) == entry.record.articles[at]
+  }
+
   Entry { record, position } = entry
   out.put_le16(u16(record.articles.size))
   out.put_le64(record.reader)
   out.put_le32(record.month)
   out.push(u8(position))
-  for article in record.articles { out.put_le16(article) }
+  spec fixed = out
+  for at, article in record.articles {
+    invariant out.size == fixed.size + 2 * at and out[..fixed.size] == fixed
+    invariant every done in 0..at {
+      out.load_le16(fixed.size + 2 * done) == record.articles[done]
+    }
+
+    out.put_le16(article)
+  }
 }
 
 // `checksum` covers the bytes that came before `out`'s.
@@ -156,4 +173,16 @@ fn parse_entry(bytes: [u8], count: ArticleCount) -> Entry? {
   }
 
   Entry { record, position: try Position.of(bytes[12]) }
+}
+
+// Whether an entry's bytes, taken as a Decoder takes them, give that entry again.
+pub fn reads_back(entry: Entry) -> Bool {
+  claim result
+
+  var bytes = List<u8>()
+  put_entry(edit bytes, entry)
+  (part, _) = parse(:count, bytes[..2], 0) catch _ { return false }
+  if bytes.size != 2 + part.size() { return false }
+  (next, item) = parse(part, bytes[2..], 0) catch _ { return false }
+  next is :count and item == :entry(entry)
 }

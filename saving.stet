@@ -25,6 +25,8 @@ pub fn Meter.begin_save<allowance>(self, month: YearMonth) -> Save {
 //
 // A record never moves, so one that lasts through the save is met exactly once.
 pub fn Meter.next_piece<allowance>(self, edit save: Save) -> List<u8>? fails OtherMeter {
+  claim terminates
+
   month = save.header.month
   if save.header != @header(month) { fail OtherMeter {} }
   start = save.next_bucket
@@ -37,7 +39,7 @@ pub fn Meter.next_piece<allowance>(self, edit save: Save) -> List<u8>? fails Oth
   for at in start..end {
     side = Int(at >= @table.size() / 2)
     for slot in 0..slots_per_bucket {
-      record = @table.bucket(at).record(slot, month) else continue
+      record = @record_at(Place { bucket: at, slot }, month) else continue
       save_format.put_entry(edit piece, Entry { record, position: 2 * slot + side })
     }
   }
@@ -48,6 +50,21 @@ pub fn Meter.next_piece<allowance>(self, edit save: Save) -> List<u8>? fails Oth
   piece
 }
 
-fn Meter.header<allowance>(self, month: Month) -> Header {
+// Returns a copy of a slot's record, unless the slot is empty in this month.
+internal fn Meter.record_at<allowance>(self, place: Place, month: Month) -> Record? {
+  require place.bucket < @table.size()
+  claim if result is some(record) {
+    record.articles == @held(record.reader, record.month) and record.month >= month
+  }
+
+  claim every reader: u64, its_month: Month {
+    (result is some(record) and record.reader == reader and record.month == its_month)
+      == (@table.bucket(place.bucket).holds(place.slot, reader, its_month) and its_month >= month)
+  }
+
+  @table.bucket(place.bucket).record(place.slot, month)
+}
+
+internal fn Meter.header<allowance>(self, month: Month) -> Header {
   Header { secret: @secret, buckets: @table.size(), month }
 }

@@ -16,10 +16,19 @@ write_program() {
   shift
   cat > src/main.stet <<END
 $first_line
-import news/meter { Article, Meter, Reader }
+import news/meter { Article, Meter, Reader, Restore }
 import time { YearMonth }
 
-// Opens new articles until the reader is blocked, which fills their slot's count to the top.
+fn restarted<allowance>(free: Meter<allowance>, month: YearMonth) -> Meter<allowance> {
+  require 1 <= allowance <= meter.max_allowance
+
+  var save = free.begin_save(month), restore = Restore<allowance>.new(slots: 16)
+  while free.next_piece(edit save) is some(piece) { restore.feed(piece) }
+  restore.finish().meter
+}
+
+// Opens new articles until the reader is blocked, which fills their slot's count to the top. They
+// then have to stay blocked, and keep their rereads, across a restart.
 fn spend<allowance>(secret: u64) {
   require 1 <= allowance <= meter.max_allowance
 
@@ -30,7 +39,10 @@ fn spend<allowance>(secret: u64) {
   for id in 0..100_000 {
     decision = free.open(ann, Article(u64(id)), december)
     if not decision.is_allowed {
+      var new = restarted(free, december)
+      if new.open(ann, Article(u64(id)), december).is_allowed { Console.print("forgotten") }
       can_reread = free.open(ann, Article(0), december).is_allowed
+        and new.open(ann, Article(0), december).is_allowed
       next = free.remaining(ann, YearMonth { year: 2027, month: 1 })
       Console.print("{allowance}: early {id < allowance}, left {left}, reread {can_reread}, next {next}")
       return

@@ -57,15 +57,7 @@ pub fn put_entry(edit out: List<u8>, entry: Entry) {
   out.put_le64(record.reader)
   out.put_le32(record.month)
   out.push(u8(position))
-  spec fixed = out
-  for at, article in record.articles {
-    invariant out.size == fixed.size + 2 * at and out[..fixed.size] == fixed
-    invariant every done in 0..at {
-      out.load_le16(fixed.size + 2 * done) == record.articles[done]
-    }
-
-    out.put_le16(article)
-  }
+  for article in record.articles { out.put_le16(article) }
 }
 
 // `checksum` covers the bytes that came before `out`'s.

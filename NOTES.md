@@ -41,4 +41,4 @@ None.
 - A reader who's left out starts the month again, as after an eviction.
 - A reader who was evicted and came back during the save may have two records in it for one month. If the first is still in the table when the second is read, the second is skipped, and counts as neither kept nor left out.
 - Bytes that aren't a save, are of an unknown version, are cut short, run on past the end or are damaged are refused with that reason. Once refused, a restore stays refused, and gives no meter.
-- The checksum only catches accidents. A made-up save with a right checksum is believed, unless it has a record that no meter could hold.
+- The checksum only catches accidents. A made-up save with a right checksum is believed, unless it has a number that's out of range, more records than its table had slots, a record from before its month, or one that fits the allowance and lists a fingerprint twice.

@@ -136,20 +136,34 @@ These hold for any table size, secret and order of requests, at every allowance 
 - A record of any later month is wiped only if neither bucket has an empty slot, so a server whose clock is behind doesn't wipe today's readers while it has room. Of several such records the oldest goes first, and then the one with the fewest articles.
 - `open`, `remaining` and `prefetch` read only their reader's two buckets, and `open` changes only those. So nothing is swept.
 - Those three never allocate or free memory, and always finish. `new` makes the slots that were asked for, and fewer than 8 more.
-- No call panics, apart from `new` with no slots, an allowance that's out of range or too little memory.
+- No call panics, apart from `Meter.new` or `Restore.new` with no slots or an allowance that's out of range, or any call that runs out of memory. So no bytes can crash a restore. `next_piece`, `feed` and `finish` always finish, and a restore that has refused some bytes never gives a meter.
+
+These are about the records that a save takes from one meter and a restore puts in another, of any size. That the save's bytes carry exactly those records is only tested, apart from the last line.
+
+- A restart blocks nobody early: the first rule above holds in the new meter, whatever requests came before, during or after the save.
+- A reader who's kept has used as many credits as before, and can reread their articles at no cost. That's proved for a save with no requests between its pieces.
+- Restoring a record leaves it, and every other, either whole or gone. A second record for the same reader and month changes nothing, and nor does one with more articles than the allowance.
+- Any other record is lost only if both of its own buckets are then full, of records that don't give way before it.
+- One record's bytes read back as that record.
 
 ### Where the proofs stop
 - **Other allowances.** Stet proves generic code one size at a time. At another allowance, your own program's release proves that the package can't panic, or else refuses to build. To prove the rest at 42, say, run `slow/allowances.sh 42`. With no arguments it proves 17 to 65, and those around each larger power of two, but it isn't part of the gate.
+- **A change of allowance.** The first two rules about a restart are proved for a restore at the same allowance, and from 5 to 3 and to 8.
 - **Reads.** That proof is about calls of `touch`. The compiler keeps the list of buckets private to table.stet, but that each of its methods calls `touch` is only plain from its few lines. Comparing whole tables with `==` would go around it too.
 - **Allocation.** The compiler checks that here, for native code. It doesn't check it again in your program, or for JavaScript.
 - **The hashes.** The proofs would hold for a bad hash, even one that made every article free.
 - **The caller's month and ids** are taken as given. NOTES.md says what a wrong month can do.
 
-`new`'s limits on the slots and the allowance are checked at run time, unless your program's build proves them.
+The limits on the slots and the allowance are checked at run time, unless your program's build proves them.
 
 ## What's only tested
 - That the hashes spread readers evenly and tell articles apart, at the rate given above, which is what keeps evictions and free articles rare.
 - That every answer matches the plain version in tests/plain.tests, down to which articles collide and who loses a tie.
-- That a program which imports the package can be released, and then spends each allowance to the last credit. test/importer.sh tries eight allowances from 1 to 32,767.
+- That a program which imports the package can be released, and then spends each allowance to the last credit, which a restart doesn't give back. test/importer.sh tries eight allowances from 1 to 32,767.
 - That a slot takes the bytes given above.
-- That tasks which share a meter through a port get one allowance between them.
+- That tasks which share a meter through a port get one allowance between them, and can save it meanwhile.
+- That a save holds every record that lasts through it, however its bytes are cut, and that `kept` and `left_out` are right.
+- That with the same slots and allowance everyone is kept, and later requests get the old meter's answers.
+- That bytes which are cut short, changed, too long or of another version are refused, as are made-up records that no meter could have saved.
+- That a sample save of version 1 is still written and read, byte for byte, and that a save has the sizes given above. The times and the memory were measured by hand.
+- That the program above keeps its last save through a crash, a power loss or a full disk.

@@ -6,6 +6,8 @@
 //
 // Neither a collision nor an eviction leaves a reader with fewer credits than an exact count would.
 // An evicted reader starts the month again, so their earlier articles are no longer free to reread.
+//
+// To keep the counts across a restart, see `begin_save` and `Restore`.
 
 pub module
 

@@ -1,7 +1,8 @@
 # Notes
 
 ## Open questions
-None.
+1. **What if a restore is given another secret than the save was made with?** The ticket "Let a save leave out the secret" says that the restored meter has the given one. But fingerprints only mean something under their own secret, so rereads would be charged and readers blocked early, against rules 7 and 8. So a save of either kind that has records is refused with `wrong_secret`. The other way to keep those rules is to leave every record out, but then a slip in the key store would quietly reset everyone.
+2. **May `Refusal` have new cases?** That ticket asks for a reason of its own, and also that other programs work without a change. It has two more now, so a program that matches all five old ones with no `else` has to add an arm before it builds.
 
 ## Rules that must always hold
 1. Nobody is blocked early: I'm refused only after I've opened my whole allowance of different articles this month, whatever other readers do.
@@ -15,6 +16,8 @@ None.
 9. No bytes, however damaged or made up, can crash the program that restores them.
 10. Saving changes no answer, and neither saving nor restoring needs a second copy of the table, or the whole save in memory.
 11. A save reads the same on any machine, and in every later release. It holds fingerprints, so the hashes that make them are part of its format.
+12. If I ask for the secret to be left out, it isn't written in the save.
+13. The saves that I already have still restore as they did.
 
 ## Other rules
 ### Requests
@@ -30,11 +33,15 @@ None.
 - Such a request spends its own month's credits, if its record lasts until then. Many such records also spread newcomers less evenly until they're replaced, so that up to about 0.1% of readers are evicted from a table that's half full.
 
 ### Saving
-- A save holds the secret, and the records of the month that it names and all later ones. Its size follows those records, and not the slots.
+- A save holds the records of the month that it names and all later ones. Its size follows those records, and not the slots.
+- It holds the secret too, unless the caller asks to leave that out. It then has a one-way check of the secret in its place, and the same records in the same pieces. Any meter can be saved either way.
 - Requests may be served between its pieces. A record that lasts through the whole save is in it, with at least the articles that it had at the start. One that began or was wiped meanwhile may be missing.
 - A save fails if it's continued on a meter with another secret or number of slots.
 
 ### Restoring
+- A restore of either kind of save may be given a secret, which the new meter then has. With none, it takes the save's own, and a save that left that out is refused because the secret is needed.
+- Given another secret than its own, a save is refused, unless it has no records.
+- The secret is judged last, by `finish`. So a save that's damaged or cut short is refused for that, and never blamed on the secret.
 - With the same slots and allowance, everyone is kept. If no request came between the pieces, every request in the named month or after gets the old meter's answer. Slots are the same if they round up to the same multiple of 8.
 - With other slots, a record is left out for room only if both of its own buckets are full, so one that gives way first tries its other bucket. The order of eviction in the named month decides who gives way. In a tie, it's the record that's looking for a slot.
 - With another allowance, readers keep their articles. A record with more than the new allowance is left out whole, and displaces nobody.

@@ -7,23 +7,35 @@ pub type Refusal = save_format.Refusal
 pub data Restored<allowance> { meter: Meter<allowance>, kept: Int, left_out: Int }
 
 // A restore that's under way. Its meter can't be reached until the whole save has been checked.
-pub unique type Restore<allowance> { slots: Size, decoder: Decoder, state: State<allowance> }
-  where slots >= 1 and 1 <= allowance <= max_allowance
+pub unique type Restore<allowance> {
+  slots: Size,
+  secret: u64?,
+  decoder: Decoder,
+  state: State<allowance>,
+} where slots >= 1 and 1 <= allowance <= max_allowance
 
 type State<allowance> = awaiting_header | filling(Filling<allowance>) | refused(Refusal)
 
-type Filling<allowance> { header: Header, meter: Meter<allowance>, kept: Int, left_out: Int }
-  where 0 <= kept and 0 <= left_out and kept <= header.slots() - left_out
+type Filling<allowance> {
+  header: Header,
+  meter: Meter<allowance>,
+  has_wrong_secret: Bool,
+  kept: Int = 0,
+  left_out: Int = 0,
+} where 0 <= kept and 0 <= left_out and kept <= header.slots() - left_out
 
 // What one more record did to the table. The one that's left out may be another.
 internal type Outcome = added | one_left_out | already_there
 
 // Begins a restore into a meter of this many slots, which is allocated once the save's header has
 // been read. The slots and the allowance needn't be those that were saved.
-pub fn Restore.new<allowance>(slots: Size) -> Restore<allowance> {
+//
+// The meter has `secret` if one is given, and otherwise the save's own. A save's records only mean
+// something under the secret that they were made with, so they're refused under any other.
+pub fn Restore.new<allowance>(slots: Size, secret: u64? = none) -> Restore<allowance> {
   require slots >= 1, 1 <= allowance <= max_allowance
 
-  Restore { slots, decoder: Decoder.new(), state: :awaiting_header }
+  Restore { slots, secret, decoder: Decoder.new(), state: :awaiting_header }
 }
 
 // Takes the save's next bytes, which may be cut anywhere. A refusal is final, and frees the table,
@@ -43,7 +55,8 @@ pub fn Restore.feed<allowance>(edit self, bytes: [u8]) fails Refusal {
   }
 }
 
-// Returns the meter, once every byte has been fed in.
+// Returns the meter, once every byte has been fed in. The secret is judged only here, since until
+// the checksum has been read, damage could pass for a wrong one.
 pub fn Restore.finish<allowance>(take self) -> Restored<allowance> fails Refusal {
   claim if (old self).is_refused() { fails }
   claim terminates
@@ -51,10 +64,9 @@ pub fn Restore.finish<allowance>(take self) -> Restored<allowance> fails Refusal
   is_whole = @decoder.is_finished()
   match take @state {
     :refused(reason) => fail reason
-    :filling(Filling { meter, kept, left_out, .. }) if is_whole => Restored {
-      meter,
-      kept,
-      left_out,
+    :filling(Filling { meter, has_wrong_secret, kept, left_out, .. }) if is_whole => {
+      if has_wrong_secret and left_out > 0 { fail :wrong_secret }
+      Restored { meter, kept, left_out }
     }
     else => fail :cut_short
   }
@@ -68,8 +80,9 @@ fn Restore.read<allowance>(edit self, bytes: [u8]) -> Size fails Refusal {
 
   (taken, item) = @decoder.read(bytes)
   if item is some(:header(header)) {
-    meter = Meter<allowance>.new(@slots, header.secret)
-    @state = :filling(Filling { header, meter, kept: 0, left_out: 0 })
+    secret = @secret else header.secret
+    meter = Meter<allowance>.new(@slots, secret)
+    @state = :filling(Filling { header, meter, has_wrong_secret: header.secret != secret })
   } else if item is some(:entry(entry)) and edit @state is :filling(filling) {
     filling.add(entry)
   }
@@ -83,7 +96,8 @@ fn Filling.add<allowance>(edit self, entry: Entry) fails Refusal {
 
   // This comes after the test of its size, so it takes no longer than requests for those articles.
   if entry.record.articles.size <= allowance and has_repeat(entry.record.articles) { fail :damaged }
-  match @meter.restore(entry, @header) {
+  outcome: Outcome = if @has_wrong_secret { :one_left_out } else { @meter.restore(entry, @header) }
+  match outcome {
     :added => @kept += 1
     :one_left_out => @left_out += 1
     :already_there => {}

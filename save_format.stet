@@ -66,8 +66,8 @@ pub fn put_end(edit out: List<u8>, checksum: u32) {
   out.put_le32(crc32(checksum, out))
 }
 
-// Why some bytes can't be restored. Damage can also look like any of the other four.
-pub type Refusal = not_a_save | unknown_version(u16) | cut_short | runs_on | damaged
+// Why some bytes can't be restored. Damage can also look like any of the four before it.
+pub type Refusal = not_a_save | unknown_version(u16) | cut_short | runs_on | damaged | wrong_secret
 
 pub Refusal is Shown {
   fn text(self) -> LogLine {
@@ -77,6 +77,7 @@ pub Refusal is Shown {
       :cut_short => "the save is cut short"
       :runs_on => "there are more bytes after the end of the save"
       :damaged => "the save is damaged"
+      :wrong_secret => "the save was made with another secret"
     }
   }
 }

@@ -2,14 +2,7 @@
 import meter { Article, Meter, Reader, Refusal, Restore }
 import random
 import ./saves { allowed, ann, blocked, bob, cy, december, february, fixed_secret, january }
-import ./saves { open_some, restored, sample, saved }
-
-fn ann_and_bob(slots: Size = 1000) -> Meter<3> {
-  var free = Meter<3>.new(slots, fixed_secret)
-  open_some(edit free, ann, 2)
-  open_some(edit free, bob, 3)
-  free
-}
+import ./saves { ann_and_bob, open_some, restored, sample, saved }
 
 test "cases 1 and 7: readers carry on, whether the save is fed whole or a byte at a time" {
   var new = restored<3>(saved(ann_and_bob()), chunk_size: each(4096, 1))
@@ -120,12 +113,20 @@ test "a save of version 1 is still read" {
 }
 
 test "a refusal says why" {
-  reasons: List<Refusal> = [:not_a_save, :unknown_version(2), :cut_short, :runs_on, :damaged]
+  reasons: List<Refusal> = [
+    :not_a_save,
+    :unknown_version(2),
+    :cut_short,
+    :runs_on,
+    :damaged,
+    :wrong_secret,
+  ]
   expect reasons.map(reason => "{reason}") == [
     "this isn't a meter's save",
     "the save is of version 2, which this release can't read",
     "the save is cut short",
     "there are more bytes after the end of the save",
     "the save is damaged",
+    "the save was made with another secret",
   ]
 }

@@ -42,6 +42,13 @@ pub fn open_some<allowance>(
   for id in 101..101 + count { expect free.open(reader, Article(u64(id)), month).is_allowed }
 }
 
+pub fn ann_and_bob(secret: u64 = fixed_secret) -> Meter<3> {
+  var free = Meter<3>.new(1000, secret)
+  open_some(edit free, ann, 2)
+  open_some(edit free, bob, 3)
+  free
+}
+
 pub fn pieces<allowance>(free: Meter<allowance>, month: YearMonth = january) -> List<List<u8>> {
   var save = free.begin_save(month), made = List<List<u8>>()
   while free.next_piece(edit save) is some(piece) { made.push(piece) }
@@ -56,8 +63,9 @@ pub fn restored<allowance>(
   save: [u8],
   slots: Size = 1000,
   chunk_size: Int = 4096,
+  secret: u64? = none,
 ) -> Restored<allowance> {
-  var restore = Restore<allowance>.new(slots)
+  var restore = Restore<allowance>.new(slots, secret)
   for chunk in save.chunks(chunk_size) { restore.feed(chunk) }
   restore.finish()
 }

@@ -19,7 +19,7 @@ import crc { crc32 }
 import time { YearMonth }
 import ./bucket { Fingerprint, Record, Slot, slots_per_bucket }
 import ./hashing { Home }
-import ./save_format { Decoder, Entry, Header }
+import ./save_format { Decoder, Entry, Header, Secret }
 import ./stamp { Month, month_number }
 import ./table { Table, touch }
 

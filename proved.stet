@@ -153,7 +153,8 @@ pub fn a_restart_blocks_nobody_early<was, allowance>(trial: Trial) -> Bool {
   Request { reader, article, month } = trial.last
   var before = Meter<was>.new(trial.slots, trial.secret), given = List<Article>()
   header = before.header(month_number(trial.saved_for))
-  var after = Meter<allowance>.new(trial.new_slots, header.secret)
+  secret = header.secret.value() else return false
+  var after = Meter<allowance>.new(trial.new_slots, secret)
   spec var marks: [Fingerprint] = []  // There's one for each article in `given`.
   for step in trial.steps {
     invariant before.header(header.month).secret == header.secret
@@ -195,7 +196,8 @@ pub fn a_kept_record_still_counts<was, allowance>(edit before: Meter<was>, trial
   Request { reader, article, month } = trial.last
   if not before.open(reader, article, month).is_allowed { return true }
   header = before.header(month_number(trial.saved_for))
-  var after = Meter<allowance>.new(trial.new_slots, header.secret)
+  secret = header.secret.value() else return false
+  var after = Meter<allowance>.new(trial.new_slots, secret)
   for pick in trial.picks {
     invariant after.header(header.month).secret == header.secret
     invariant after.paid(reader, month).is_empty()

@@ -14,7 +14,11 @@ pub unique type Restore<allowance> {
   state: State<allowance>,
 } where slots >= 1 and 1 <= allowance <= max_allowance
 
-type State<allowance> = awaiting_header | filling(Filling<allowance>) | refused(Refusal)
+type State<allowance> =
+  | awaiting_header
+  | lacking_secret
+  | filling(Filling<allowance>)
+  | refused(Refusal)
 
 type Filling<allowance> {
   header: Header,
@@ -56,7 +60,7 @@ pub fn Restore.feed<allowance>(edit self, bytes: [u8]) fails Refusal {
 }
 
 // Returns the meter, once every byte has been fed in. The secret is judged only here, since until
-// the checksum has been read, damage could pass for a wrong one.
+// the checksum has been read, damage could pass for a wrong or missing one.
 pub fn Restore.finish<allowance>(take self) -> Restored<allowance> fails Refusal {
   claim if (old self).is_refused() { fails }
   claim terminates
@@ -68,6 +72,7 @@ pub fn Restore.finish<allowance>(take self) -> Restored<allowance> fails Refusal
       if has_wrong_secret and left_out > 0 { fail :wrong_secret }
       Restored { meter, kept, left_out }
     }
+    :lacking_secret if is_whole => fail :secret_needed
     else => fail :cut_short
   }
 }
@@ -80,9 +85,12 @@ fn Restore.read<allowance>(edit self, bytes: [u8]) -> Size fails Refusal {
 
   (taken, item) = @decoder.read(bytes)
   if item is some(:header(header)) {
-    secret = @secret else header.secret
-    meter = Meter<allowance>.new(@slots, secret)
-    @state = :filling(Filling { header, meter, has_wrong_secret: header.secret != secret })
+    @state = if (@secret else header.secret.value()) is some(secret) {
+      meter = Meter<allowance>.new(@slots, secret)
+      :filling(Filling { header, meter, has_wrong_secret: not header.secret.matches(secret) })
+    } else {
+      :lacking_secret
+    }
   } else if item is some(:entry(entry)) and edit @state is :filling(filling) {
     filling.add(entry)
   }

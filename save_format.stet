@@ -2,8 +2,8 @@
 // reader beside this one's. Numbers are little-endian.
 //
 //   The header   8 bytes   "METERSAV"
-//                2         the version, which is 1
-//                8         the secret
+//                2         the version, which is 1, or 2 if the secret is left out
+//                8         the secret, or in version 2 its check
 //                8         how many buckets the table had
 //                4         the month that the save is for, as year * 12 + month
 //
@@ -16,16 +16,44 @@
 //   The end      2         zero
 //                4         the CRC-32 of every byte before these four
 //
+// A secret's check is the SipHash-2-4 of "METERSAV", whose key is the secret and eight zero bytes.
+//
 // Fingerprints and positions only mean something under hashing.stet's hashes, so those are part of
 // the format too.
 import crc { crc32 }
+import siphash { siphash }
 import ./bucket { Record, slots_per_bucket }
 import ./stamp { Count, Month }
 
 const magic = "METERSAV"
-const version = 1
 
-pub data Header { secret: u64, buckets: Size, month: Month }
+type Version = u16 where 1 <= it <= 2
+
+// What a save says about its meter's secret. One that leaves it out has its check, so that a
+// restore can still tell whether it was given the right one.
+pub type Secret = written(u64) | left_out(u64)
+
+pub fn Secret.hiding(secret: u64) -> Secret { :left_out(check_of(secret)) }
+
+pub fn Secret.value(self) -> u64? {
+  if self is :written(secret) { secret } else { none }
+}
+
+pub fn Secret.matches(self, secret: u64) -> Bool {
+  match self {
+    :written(own) => own == secret
+    :left_out(check) => check == check_of(secret)
+  }
+}
+
+// hashing.stet's `mix` won't do here, since it can be run backwards to give the secret.
+fn check_of(secret: u64) -> u64 {
+  var key: [u8; 16] = [0; 16]
+  key.store_le64(0, secret)
+  siphash(key, magic)
+}
+
+pub data Header { secret: Secret, buckets: Size, month: Month }
 
 pub fn Header.slots(self) -> Int { @buckets * slots_per_bucket }
 
@@ -35,9 +63,14 @@ pub type Position = Int where 0 <= it < 2 * slots_per_bucket
 pub data Entry { record: Record, position: Position }
 
 pub fn put_header(edit out: List<u8>, header: Header) {
+  (version, secret_or_check): (Version, u64) = match header.secret {
+    :written(secret) => (1, secret)
+    :left_out(check) => (2, check)
+  }
+
   out.extend(magic)
   out.put_le16(version)
-  out.put_le64(header.secret)
+  out.put_le64(secret_or_check)
   out.put_le64(u64(header.buckets))
   out.put_le32(header.month)
 }
@@ -67,7 +100,14 @@ pub fn put_end(edit out: List<u8>, checksum: u32) {
 }
 
 // Why some bytes can't be restored. Damage can also look like any of the four before it.
-pub type Refusal = not_a_save | unknown_version(u16) | cut_short | runs_on | damaged | wrong_secret
+pub type Refusal =
+  | not_a_save
+  | unknown_version(u16)
+  | cut_short
+  | runs_on
+  | damaged
+  | secret_needed
+  | wrong_secret
 
 pub Refusal is Shown {
   fn text(self) -> LogLine {
@@ -77,6 +117,7 @@ pub Refusal is Shown {
       :cut_short => "the save is cut short"
       :runs_on => "there are more bytes after the end of the save"
       :damaged => "the save is damaged"
+      :secret_needed => "the secret is needed, since the save leaves it out"
       :wrong_secret => "the save was made with another secret"
     }
   }
@@ -85,14 +126,14 @@ pub Refusal is Shown {
 pub type Item = header(Header) | entry(Entry)
 
 // What comes next in a save.
-type Part = magic | version | header | count | entry(ArticleCount) | checksum | nothing
+type Part = magic | version | header(Version) | count | entry(ArticleCount) | checksum | nothing
 type ArticleCount = Count where it >= 1
 
 fn Part.size(self) -> Size {
   match self {
     :magic => magic.size
     :version | :count => 2
-    :header => 20
+    :header(_) => 20
     :entry(count) => 13 + 2 * count
     :checksum => 4
     :nothing => 0
@@ -134,9 +175,9 @@ fn parse(part: Part, bytes: [u8], checksum: u32) -> (Part, Item?) fails Refusal 
 
   match part {
     :magic => (:version, none)
-    :version if bytes.load_le16(0) == version => (:header, none)
+    :version if Version.of(bytes.load_le16(0)) is some(version) => (:header(version), none)
     :version => fail :unknown_version(bytes.load_le16(0))
-    :header => (:count, :header(parse_header(bytes) else fail :damaged))
+    :header(version) => (:count, :header(parse_header(bytes, version) else fail :damaged))
     :count if bytes.load_le16(0) == 0 => (:checksum, none)
     :count => (:entry(ArticleCount.of(bytes.load_le16(0)) else fail :damaged), none)
     :entry(count) => (:count, :entry(parse_entry(bytes, count) else fail :damaged))
@@ -146,11 +187,11 @@ fn parse(part: Part, bytes: [u8], checksum: u32) -> (Part, Item?) fails Refusal 
   }
 }
 
-fn parse_header(bytes: [u8]) -> Header? {
-  require bytes.size == Part.header.size()
+fn parse_header(bytes: [u8], version: Version) -> Header? {
+  require bytes.size == Part.header(version).size()
 
   Header {
-    secret: bytes.load_le64(0),
+    secret: if version == 1 { :written(bytes.load_le64(0)) } else { :left_out(bytes.load_le64(0)) },
     buckets: try Size.of(bytes.load_le64(8)),
     month: try Month.of(bytes.load_le32(16)),
   }

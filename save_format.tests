@@ -1,5 +1,5 @@
 const january: Month = 24_325
-const some_header = Header { secret: 7, buckets: 250, month: january }
+const some_header = Header { secret: :written(7), buckets: 250, month: january }
 
 fn written(header: Header, entries: [Entry]) -> List<u8> {
   var out = List<u8>()
@@ -50,7 +50,7 @@ test "other bytes are refused from the first one that differs" {
 }
 
 test "another version is refused without reading its header" {
-  expect items_in(concat([magic, [2, 0]])) fails :unknown_version(2)
+  expect items_in(concat([magic, [3, 0]])) fails :unknown_version(3)
   expect items_in(concat([magic, [0, 0]])) fails :unknown_version(0)
 }
 

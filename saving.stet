@@ -20,6 +20,12 @@ pub fn Meter.begin_save<allowance>(self, month: YearMonth) -> Save {
   Save { header: @header(month_number(month)) }
 }
 
+// The same, but the secret is left out, so a restore has to be given it. The save still holds
+// readers' ids and counts, unencrypted.
+pub fn Meter.begin_save_without_secret<allowance>(self, month: YearMonth) -> Save {
+  Save { header: Header { ..@header(month_number(month)), secret: Secret.hiding(@secret) } }
+}
+
 // Returns a save's next bytes, or none once it's complete. Each piece covers a small part of the
 // table, and is empty if that part has no records.
 //
@@ -27,8 +33,8 @@ pub fn Meter.begin_save<allowance>(self, month: YearMonth) -> Save {
 pub fn Meter.next_piece<allowance>(self, edit save: Save) -> List<u8>? fails OtherMeter {
   claim terminates
 
-  month = save.header.month
-  if save.header != @header(month) { fail OtherMeter {} }
+  Header { secret, buckets, month } = save.header
+  if not secret.matches(@secret) or buckets != @table.size() { fail OtherMeter {} }
   start = save.next_bucket
   if start >= @table.size() { return none }
   bytes_per_bucket = slots_per_bucket * (12 + 2 * allowance)
@@ -66,5 +72,5 @@ internal fn Meter.record_at<allowance>(self, place: Place, month: Month) -> Reco
 }
 
 internal fn Meter.header<allowance>(self, month: Month) -> Header {
-  Header { secret: @secret, buckets: @table.size(), month }
+  Header { secret: :written(@secret), buckets: @table.size(), month }
 }

@@ -115,18 +115,20 @@ test "a save of version 1 is still read" {
 test "a refusal says why" {
   reasons: List<Refusal> = [
     :not_a_save,
-    :unknown_version(2),
+    :unknown_version(3),
     :cut_short,
     :runs_on,
     :damaged,
+    :secret_needed,
     :wrong_secret,
   ]
   expect reasons.map(reason => "{reason}") == [
     "this isn't a meter's save",
-    "the save is of version 2, which this release can't read",
+    "the save is of version 3, which this release can't read",
     "the save is cut short",
     "there are more bytes after the end of the save",
     "the save is damaged",
+    "the secret is needed, since the save leaves it out",
     "the save was made with another secret",
   ]
 }

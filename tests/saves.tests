@@ -1,6 +1,6 @@
 // What the tests of saving and restoring share.
 import codec
-import meter { Article, Decision, Meter, Reader, Restore, Restored }
+import meter { Article, Decision, Meter, Reader, Restore, Restored, Save }
 import time { YearMonth }
 
 pub const december = YearMonth { year: 2026, month: 12 }
@@ -29,7 +29,11 @@ pub fn sample() -> List<u8> {
     "0000 a7e205f0",
   ]
 
-  codec.from_hex(hex.join("").replace(" ", "")) else panic("it's all hex")
+  from_hex(hex)
+}
+
+pub fn from_hex(lines: [Str]) -> List<u8> {
+  codec.from_hex(lines.join("").replace(" ", "")) else panic("it's all hex")
 }
 
 // Opens `count` articles, from 101 up.
@@ -49,14 +53,31 @@ pub fn ann_and_bob(secret: u64 = fixed_secret) -> Meter<3> {
   free
 }
 
-pub fn pieces<allowance>(free: Meter<allowance>, month: YearMonth = january) -> List<List<u8>> {
-  var save = free.begin_save(month), made = List<List<u8>>()
+pub type Kind = ordinary | without_secret
+
+pub fn begun<allowance>(free: Meter<allowance>, kind: Kind, month: YearMonth = january) -> Save {
+  match kind {
+    :ordinary => free.begin_save(month)
+    :without_secret => free.begin_save_without_secret(month)
+  }
+}
+
+pub fn pieces<allowance>(
+  free: Meter<allowance>,
+  month: YearMonth = january,
+  kind: Kind = :ordinary,
+) -> List<List<u8>> {
+  var save = begun(free, kind, month), made = List<List<u8>>()
   while free.next_piece(edit save) is some(piece) { made.push(piece) }
   made
 }
 
-pub fn saved<allowance>(free: Meter<allowance>, month: YearMonth = january) -> List<u8> {
-  pieces(free, month).flat_map(piece => piece)
+pub fn saved<allowance>(
+  free: Meter<allowance>,
+  month: YearMonth = january,
+  kind: Kind = :ordinary,
+) -> List<u8> {
+  pieces(free, month, kind).flat_map(piece => piece)
 }
 
 pub fn restored<allowance>(

@@ -1,6 +1,6 @@
 import meter { Meter, OtherMeter, Reader }
 import ./saves { ann, bob, cy, december, february, fixed_secret, january }
-import ./saves { open_some, pieces, sample, saved }
+import ./saves { Kind, begun, open_some, pieces, sample, saved }
 
 test "a save has exactly the bytes of the format" {
   var free = Meter<3>.new(1000, fixed_secret)
@@ -48,7 +48,7 @@ test "a save that's complete has no more pieces" {
 
 test "a save can't be continued on another meter" {
   free = Meter<3>.new(10_000, fixed_secret)
-  var save = free.begin_save(january)
+  var save = begun(free, each(Kind.all))
   _ = free.next_piece(edit save)
   (slots, secret) = each((8, fixed_secret), (20_000, fixed_secret), (10_000, u64(7)))
   expect Meter<3>.new(slots, secret).next_piece(edit save) fails OtherMeter {}

@@ -1,19 +1,28 @@
 // The numbered cases are those of the ticket "Let a save leave out the secret".
-import codec
-import meter { Article, Meter, Restored }
-import ./saves { allowed, ann, blocked, bob, fixed_secret, january }
-import ./saves { ann_and_bob, restored, saved }
+import meter { Article, Meter, Reader, Restored }
+import random
+import ./saves { allowed, ann, blocked, bob, february, fixed_secret, january }
+import ./saves { Kind, ann_and_bob, from_hex, open_some, restored, saved }
 
 // What the release before that ticket wrote for `ann_and_bob`.
 fn ordinary_save() -> List<u8> {
-  hex = [
+  from_hex([
     "4d45544552534156 0100 efcdab8967452301 fa00000000000000 055f0000",
     "0300 0200000000000000 055f0000 00 a049 d9e1 f570",
     "0200 0100000000000000 055f0000 00 07f1 10ad",
     "0000 5d90bcfb",
-  ]
+  ])
+}
 
-  codec.from_hex(hex.join("").replace(" ", "")) else panic("it's all hex")
+// The same in version 2, which was put together outside Stet, with OpenSSL's SipHash. Every later
+// release has to read it, so never change it.
+fn save_without_secret() -> List<u8> {
+  from_hex([
+    "4d45544552534156 0200 6d879167c6c3a03a fa00000000000000 055f0000",
+    "0300 0200000000000000 055f0000 00 a049 d9e1 f570",
+    "0200 0100000000000000 055f0000 00 07f1 10ad",
+    "0000 e4d3f15d",
+  ])
 }
 
 fn expect_ann_and_bob(take new: Restored<3>) {
@@ -25,28 +34,74 @@ fn expect_ann_and_bob(take new: Restored<3>) {
   expect new.meter.open(bob, Article(102), january) == allowed(0)
 }
 
+test "cases 1 and 7: given the secret, readers carry on, however the save is fed" {
+  save = saved(ann_and_bob(), kind: :without_secret)
+  expect save == save_without_secret()
+  expect_ann_and_bob(restored<3>(save, chunk_size: each(4096, 1), secret: fixed_secret))
+}
+
+test "case 2: the secret isn't in the save, and is needed to restore it" {
+  save = saved(ann_and_bob(), kind: :without_secret)
+  expect not save.contains(fixed_secret.le_bytes()) and not save.contains(fixed_secret.be_bytes())
+  expect restored<3>(save, chunk_size: each(4096, 1)) fails :secret_needed
+}
+
 test "case 3: an ordinary save is as it was, and restores with its secret or with none" {
   save = saved(ann_and_bob())
   expect save == ordinary_save() and save.size == 76
   expect_ann_and_bob(restored<3>(save, secret: each(some(fixed_secret), none)))
 }
 
+test "case 4: with other slots and a smaller allowance, Bob is left out" {
+  var new = restored<2>(save_without_secret(), slots: 8, secret: fixed_secret)
+  expect new.kept == 1 and new.left_out == 1
+  expect new.meter.open(ann, Article(101), january) == allowed(0)
+  expect new.meter.open(ann, Article(102), january) == allowed(0)
+  expect new.meter.open(ann, Article(103), january) == blocked
+  expect new.meter.remaining(bob, january) == 2
+}
+
+test "case 5: a restored meter is saved either way, whichever kind it came from" {
+  new = restored<3>(each(save_without_secret(), ordinary_save()), secret: fixed_secret)
+  expect saved(new.meter) == ordinary_save()
+  expect saved(new.meter, kind: :without_secret) == save_without_secret()
+}
+
+test "case 6: an overfull table is restored whole, and gives the same answers" {
+  var rng = random.new(6), free = Meter<3>.new(80_000, fixed_secret)
+  for id in 0..100_000 { open_some(edit free, Reader(u64(id)), 1 + rng.below(3)) }
+  var new = restored<3>(saved(free, kind: :without_secret), 80_000, secret: fixed_secret)
+  expect new.left_out == 0
+  for at in 0..200_000 {
+    reader = Reader(u64(rng.below(150_000)))
+    article = Article(u64(101 + rng.below(6)))
+    month = if at < 100_000 { january } else { february }
+    expect new.meter.open(reader, article, month) == free.open(reader, article, month)
+  }
+}
+
 // Under another secret, Ann's 101 would cost her last credit, and 102 would then be blocked.
 test "records are refused under any other secret" (secret: u64, other: u64) {
-  save = saved(ann_and_bob(secret))
+  save = saved(ann_and_bob(secret), kind: each(Kind.all))
   for wrong in [other, secret ^ 1, secret ^ (1 << 63)] {
     if wrong != secret { expect restored<3>(save, secret: wrong) fails :wrong_secret }
   }
 }
 
 test "a save with no records takes any secret" (secret: u64, other: u64) {
-  new = restored<3>(saved(Meter<3>.new(1000, secret)), secret: other)
+  save = saved(Meter<3>.new(1000, secret), kind: each(Kind.all))
+  new = restored<3>(save, secret: other)
   expect new.kept == 0 and new.left_out == 0
   expect saved(new.meter) == saved(Meter<3>.new(1000, other))
 }
 
-test "a save that's cut short, changed or longer is refused, and never blamed on the secret" {
-  save = saved(ann_and_bob())
+test "a save with no records still needs the secret that it left out" {
+  empty = Meter<3>.new(1000, fixed_secret)
+  expect restored<3>(saved(empty, kind: :without_secret)) fails :secret_needed
+}
+
+test "case 7: a save that's cut short, changed or longer is refused, but not for its secret" {
+  save = saved(ann_and_bob(), kind: each(Kind.all))
   secret = each(some(fixed_secret), some(u64(7)), none)
   for size in 0..save.size {
     expect restored<3>(save[..size], secret: secret) fails :cut_short

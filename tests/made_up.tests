@@ -1,7 +1,7 @@
 // Saves that no meter wrote, but whose checksums are right.
 import crc { crc32 }
 import meter { Article, Reader }
-import ./saves { february, january, open_some, restored, sample }
+import ./saves { Kind, february, fixed_secret, january, open_some, restored, sample, saved }
 
 const january_number = 2027 * 12 + 1
 
@@ -79,13 +79,24 @@ test "a made-up save gives a meter that works, or none" (entries: [Forged]) {
   expect not new.meter.open(Reader(99), Article(1), january).is_allowed
 }
 
+test "a made-up record is refused in either kind of save, whatever secret is given" {
+  whole = saved(restored<3>(sample()).meter, kind: each(Kind.all))
+  var body = copy whole[..whole.size - 4]
+
+  // The first record is made December's, or its second fingerprint is made its first.
+  (at, number) = each((40, u16(january_number - 1)), (47, body.load_le16(45)))
+  body.store_le16(at, number)
+  expect restored<3>(sealed(body), secret: each(fixed_secret, 7)) fails :damaged
+}
+
 test "any byte of a save can be made up" {
-  save = sample()
+  without_secret = saved(restored<3>(sample()).meter, kind: :without_secret)
+  (save, secret) = each<(List<u8>, u64?)>((sample(), none), (without_secret, fixed_secret))
   for at in 0..save.size - 4 {
     for byte in [u8(0), 1, 2, 7, 0x7f, 0x80, 0xff] {
       var body = copy save[..save.size - 4]
       body[at] = byte
-      var new = restored<3>(sealed(body)) catch _ { continue }
+      var new = restored<3>(sealed(body), secret: secret) catch _ { continue }
       expect new.kept + new.left_out <= 3
       open_some(edit new.meter, Reader(99), 3, february)
     }

@@ -1,8 +1,8 @@
 // The numbered cases are those of the ticket "Let a save leave out the secret".
 import meter { Article, Meter, Reader, Restored }
 import random
-import ./saves { allowed, ann, blocked, bob, february, fixed_secret, january }
-import ./saves { Kind, ann_and_bob, from_hex, open_some, restored, saved }
+import ./saves { allowed, ann, blocked, bob, december, february, fixed_secret, january }
+import ./saves { Kind, ann_and_bob, from_hex, open_some, pieces, restored, saved }
 
 // What the release before that ticket wrote for `ann_and_bob`.
 fn ordinary_save() -> List<u8> {
@@ -77,6 +77,54 @@ test "case 6: an overfull table is restored whole, and gives the same answers" {
     article = Article(u64(101 + rng.below(6)))
     month = if at < 100_000 { january } else { february }
     expect new.meter.open(reader, article, month) == free.open(reader, article, month)
+  }
+}
+
+// An allowance this large makes a piece of every two buckets.
+fn crowded(seed: u64, secret: u64) -> Meter<5000> {
+  var rng = random.new(seed), free = Meter<5000>.new(1 + rng.below(48), secret)
+  for _ in 0..rng.below(80) {
+    month = [december, january, february][rng.below(3)]
+    open_some(edit free, Reader(rng.next()), 1 + rng.below(5), month)
+  }
+
+  free
+}
+
+test "the two kinds have the same pieces, but for the version, the secret and the checksum" (
+  seed: u64,
+  secret: u64,
+) {
+  free = crowded(seed, secret)
+  expect pieces(free, kind: :without_secret).map(piece => piece.size)
+    == pieces(free).map(piece => piece.size)
+
+  ordinary = saved(free)
+  save = saved(free, kind: :without_secret)
+  expect save[18..save.size - 4] == ordinary[18..ordinary.size - 4]
+  expect save.load_le64(10) != secret
+}
+
+// The secret is drawn at random, since any save has runs of zeros that would match a small one.
+test "no save that leaves out its secret has it anywhere" (seed: u64) {
+  var rng = random.new(seed)
+  secret = rng.next()
+  save = saved(crowded(rng.next(), secret), kind: :without_secret)
+  expect not save.contains(secret.le_bytes()) and not save.contains(secret.be_bytes())
+}
+
+test "given its secret, either kind restores as an ordinary save does without it" (
+  seed: u64,
+  secret: u64,
+  extra_slots: u8,
+) {
+  free = crowded(seed, secret)
+  slots = 1 + Int(extra_slots) % 64
+  expected = restored<3>(saved(free), slots)
+  for kind in Kind.all {
+    new = restored<3>(saved(free, kind: kind), slots, chunk_size: 7, secret: secret)
+    expect new.kept == expected.kept and new.left_out == expected.left_out
+    expect saved(new.meter) == saved(expected.meter)
   }
 }
 

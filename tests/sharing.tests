@@ -11,11 +11,15 @@ fn Paywall.open(edit self, reader: Reader, article: Article, month: YearMonth) -
 
 fn Paywall.begin_save(self, month: YearMonth) -> Save { @free.begin_save(month) }
 
+fn Paywall.begin_save_without_secret(self, month: YearMonth) -> Save {
+  @free.begin_save_without_secret(month)
+}
+
 fn Paywall.next_piece(self, edit save: Save) -> List<u8>? {
   @free.next_piece(edit save) catch _ { panic("a paywall keeps one meter") }
 }
 
-locked port Articles = Paywall { open, begin_save, next_piece }
+locked port Articles = Paywall { open, begin_save, begin_save_without_secret, next_piece }
 
 test "ten tabs that open at once get three articles between them"
     with Articles = Paywall { free: Meter<3>.new(8, 0) } {
@@ -30,19 +34,24 @@ test "ten tabs that open at once get three articles between them"
   })
 }
 
-test "two saves that overlap each other and requests both keep what was there at the start"
+test "saves of both kinds that overlap each other and requests all keep what was there at the start"
     with Articles = Paywall { free: Meter<3>.new(16_000, 0) } {
   january = YearMonth { year: 2027, month: 1 }
   for id in 0..6 { _ = Articles.open(Reader(u64(id)), Article(1), january) }
   simulate(() => {
-    _ = tasks.map_index(8, task => {
+    _ = tasks.map_index(9, task => {
       if task < 6 {
         _ = tasks.sleep(1ms * task)
         expect Articles.open(Reader(u64(task)), Article(2), january).remaining == 1
         return
       }
 
-      var save = Articles.begin_save(january), restore = Restore<3>.new(1000)
+      var (save, restore) = if task < 8 {
+        (Articles.begin_save(january), Restore<3>.new(1000))
+      } else {
+        (Articles.begin_save_without_secret(january), Restore<3>.new(1000, secret: 0))
+      }
+
       while Articles.next_piece(edit save) is some(piece) {
         restore.feed(piece)
         _ = tasks.sleep(1ms)

@@ -1,5 +1,6 @@
 // Times a save to a file, or a restore from one. Its arguments are `save` or `restore`, the file,
-// the number of slots, and the number of readers.
+// the number of slots, and the number of readers. For a save that leaves out the secret, the first
+// is `save-without-secret` or `restore-with-secret`.
 //
 // Both print a digest of every reader's credits, so two runs can be compared. The times go to the
 // log.
@@ -8,6 +9,7 @@ import meter { Article, Meter, Reader, Restore }
 import time { YearMonth }
 
 const allowance = 5
+const secret: u64 = 1
 const month = YearMonth { year: 2027, month: 1 }
 
 fn digest(free: Meter<allowance>, readers: Size) -> Text {
@@ -20,8 +22,8 @@ fn digest(free: Meter<allowance>, readers: Size) -> Text {
 }
 
 // Each reader opens from one to five articles.
-fn save_to(file: Path, slots: Size, readers: Size) {
-  var free = Meter<allowance>.new(slots, secret: 1)
+fn save_to(file: Path, slots: Size, readers: Size, has_secret: Bool) {
+  var free = Meter<allowance>.new(slots, secret)
   for id in 0..readers {
     for article in 0..=id % allowance {
       _ = free.open(Reader(u64(id)), Article(u64(article)), month)
@@ -29,7 +31,8 @@ fn save_to(file: Path, slots: Size, readers: Size) {
   }
 
   began = Clock.monotonic()
-  var save = free.begin_save(month), size = 0, times = List<Duration>()
+  var save = if has_secret { free.begin_save(month) } else { free.begin_save_without_secret(month) }
+  var size = 0, times = List<Duration>()
   io.save_with(
     file,
     add => loop {
@@ -47,9 +50,9 @@ fn save_to(file: Path, slots: Size, readers: Size) {
   Console.print("saved {size} bytes, {digest(free, readers)}")
 }
 
-fn restore_from(file: Path, slots: Size, readers: Size) {
+fn restore_from(file: Path, slots: Size, readers: Size, given: u64?) {
   began = Clock.monotonic()
-  var restore = Restore<allowance>.new(slots)
+  var restore = Restore<allowance>.new(slots, secret: given)
   io.open(file).read_with(bytes => restore.feed(bytes))
   new = restore.finish()
   Log.line("restored in {(Clock.monotonic() - began).ms()} ms")
@@ -57,7 +60,7 @@ fn restore_from(file: Path, slots: Size, readers: Size) {
 }
 
 fn usage() -> u8 {
-  Log.line("usage: restart save|restore FILE SLOTS READERS")
+  Log.line("usage: restart save|restore|save-without-secret|restore-with-secret FILE SLOTS READERS")
   2
 }
 
@@ -67,8 +70,10 @@ fn main() -> u8 {
   readers = Size.of(readers_text.to_int() else return usage()) else return usage()
   if slots == 0 { return usage() }
   match job.text() {
-    "save" => save_to("{file}", slots, readers)
-    "restore" => restore_from("{file}", slots, readers)
+    "save" => save_to("{file}", slots, readers, has_secret: true)
+    "save-without-secret" => save_to("{file}", slots, readers, has_secret: false)
+    "restore" => restore_from("{file}", slots, readers, given: none)
+    "restore-with-secret" => restore_from("{file}", slots, readers, given: secret)
     else => return usage()
   }
 

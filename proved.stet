@@ -3,8 +3,7 @@
 import time { YearMonth }
 import ./bucket { Fingerprint }
 import ./meter { Article, Meter, Place, Reader, Restore, max_allowance }
-import ./save_format { Entry, Header, Position }
-import ./stamp { month_number }
+import ./save_format { Entry, Header, Position, check_of }
 
 pub data Request { reader: Reader, article: Article, month: YearMonth }
 pub data Record { reader: Reader, month: YearMonth }
@@ -132,6 +131,15 @@ pub data Pick { place: Place, position: Position }
 // What can happen around a restart. Each meter serves requests, and records go from old to new.
 pub type Step = to_old(Request) | carry(Pick) | to_new(Request)
 
+// The header of either kind of save.
+inline fn header_of<allowance>(free: Meter<allowance>, trial: Trial) -> Header {
+  if trial.leaves_out_secret {
+    free.begin_save_without_secret(trial.saved_for).header
+  } else {
+    free.begin_save(trial.saved_for).header
+  }
+}
+
 // What a save and a restore do with one slot, apart from turning its record into bytes and back.
 inline fn carry<was, allowance>(
   from: Meter<was>,
@@ -152,13 +160,13 @@ pub fn a_restart_blocks_nobody_early<was, allowance>(trial: Trial) -> Bool {
 
   Request { reader, article, month } = trial.last
   var before = Meter<was>.new(trial.slots, trial.secret), given = List<Article>()
-  header = before.header(month_number(trial.saved_for))
-  secret = header.secret.value() else return false
+  header = header_of(before, trial)
+  secret = before.header(header.month).secret.value() else return false
   var after = Meter<allowance>.new(trial.new_slots, secret)
   spec var marks: [Fingerprint] = []  // There's one for each article in `given`.
   for step in trial.steps {
-    invariant before.header(header.month).secret == header.secret
-    invariant after.header(header.month).secret == header.secret
+    invariant before.header(header.month).secret == :written(secret)
+    invariant after.header(header.month).secret == :written(secret)
     invariant before.paid(reader, month).all_distinct(mark => mark)
     invariant after.paid(reader, month).all_distinct(mark => mark)
     invariant every mark in before.paid(reader, month) { marks.has(mark) }
@@ -195,11 +203,11 @@ pub fn a_kept_record_still_counts<was, allowance>(edit before: Meter<was>, trial
 
   Request { reader, article, month } = trial.last
   if not before.open(reader, article, month).is_allowed { return true }
-  header = before.header(month_number(trial.saved_for))
-  secret = header.secret.value() else return false
+  header = header_of(before, trial)
+  secret = before.header(header.month).secret.value() else return false
   var after = Meter<allowance>.new(trial.new_slots, secret)
   for pick in trial.picks {
-    invariant after.header(header.month).secret == header.secret
+    invariant after.header(header.month).secret == :written(secret)
     invariant after.paid(reader, month).is_empty()
       or after.paid(reader, month) == before.paid(reader, month)
 
@@ -210,6 +218,17 @@ pub fn a_kept_record_still_counts<was, allowance>(edit before: Meter<was>, trial
   used = was - before.remaining(reader, month)
   decision = after.open(reader, article, month)
   was_left_out or (decision.is_allowed and decision.remaining == allowance - used)
+}
+
+// A save's own secret is always taken. No other is, unless the save left it out and the two have
+// the same check.
+pub fn only_its_own_secret_matches<allowance>(trial: Trial, other: u64) -> Bool {
+  require 1 <= allowance <= max_allowance
+  claim result
+
+  header = header_of(Meter<allowance>.new(trial.slots, trial.secret), trial)
+  is_twin = trial.leaves_out_secret and check_of(other) == check_of(trial.secret)
+  header.secret.matches(other) == (other == trial.secret or is_twin)
 }
 
 // Once some bytes have been refused, no others can bring a meter out of that restore.
@@ -238,6 +257,8 @@ pub data Trial {
   a: Record,
   b: Record,
   saved_for: YearMonth,
+  leaves_out_secret: Bool,
+  given: u64?,
   new_slots: Size,
   steps: List<Step>,
   picks: List<Pick>,
@@ -262,7 +283,8 @@ pub fn hold_at<allowance>(trial: Trial) -> Bool {
     and one_record_is_lost_at_most(edit free, last, a, b)
     and a_restart_blocks_nobody_early<allowance, allowance>(trial)
     and a_kept_record_still_counts<allowance, allowance>(edit free, trial)
-    and a_refusal_is_final(Restore<allowance>.new(slots), trial.bytes, trial.bytes)
+    and only_its_own_secret_matches<allowance>(trial, trial.given else secret)
+    and a_refusal_is_final(Restore<allowance>.new(slots, trial.given), trial.bytes, trial.bytes)
 }
 
 fn hold_up_to<allowance>(trial: Trial) -> Bool {

@@ -13,6 +13,7 @@ pub unique type Restore<allowance> {
   decoder: Decoder,
   state: State<allowance>,
 } where slots >= 1 and 1 <= allowance <= max_allowance
+  claim if @secret is some(given) and @state is :filling(filling) { filling.meter.secret == given }
 
 type State<allowance> =
   | awaiting_header
@@ -27,6 +28,8 @@ type Filling<allowance> {
   kept: Int = 0,
   left_out: Int = 0,
 } where 0 <= kept and 0 <= left_out and kept <= header.slots() - left_out
+  claim @has_wrong_secret == not @header.secret.matches(@meter.secret)
+  claim if @has_wrong_secret { @kept == 0 }
 
 // What one more record did to the table. The one that's left out may be another.
 internal type Outcome = added | one_left_out | already_there
@@ -63,6 +66,7 @@ pub fn Restore.feed<allowance>(edit self, bytes: [u8]) fails Refusal {
 // the checksum has been read, damage could pass for a wrong or missing one.
 pub fn Restore.finish<allowance>(take self) -> Restored<allowance> fails Refusal {
   claim if (old self).is_refused() { fails }
+  claim if succeeds and (old @secret) is some(given) { result.meter.secret == given }
   claim terminates
 
   is_whole = @decoder.is_finished()
@@ -100,6 +104,8 @@ fn Restore.read<allowance>(edit self, bytes: [u8]) -> Size fails Refusal {
 
 // A made-up save can have a right checksum, so this refuses what no meter could have saved.
 fn Filling.add<allowance>(edit self, entry: Entry) fails Refusal {
+  claim @meter.secret == old @meter.secret
+
   if entry.record.month < @header.month or @kept + @left_out == @header.slots() { fail :damaged }
 
   // This comes after the test of its size, so it takes no longer than requests for those articles.
@@ -122,6 +128,9 @@ fn has_repeat(articles: [Fingerprint]) -> Bool {
 
 internal fn Meter.restore<allowance>(edit self, entry: Entry, header: Header) -> Outcome {
   proved require entry.record.month >= header.month
+
+  // Under any other secret, the record's rereads would be charged.
+  proved require header.secret.matches(@secret)
   claim @secret == old @secret
   claim (result is :already_there)
     == not (old self).held(entry.record.reader, entry.record.month).is_empty()

@@ -47,7 +47,7 @@ pub fn Secret.matches(self, secret: u64) -> Bool {
 }
 
 // hashing.stet's `mix` won't do here, since it can be run backwards to give the secret.
-fn check_of(secret: u64) -> u64 {
+pub fn check_of(secret: u64) -> u64 {
   var key: [u8; 16] = [0; 16]
   key.store_le64(0, secret)
   siphash(key, magic)
@@ -62,7 +62,24 @@ pub type Position = Int where 0 <= it < 2 * slots_per_bucket
 
 pub data Entry { record: Record, position: Position }
 
+const header_size = 30
+
+// This gives every byte of a header, so there's nowhere in it for a secret that was left out.
+pub spec fn starts_with_header(bytes: [u8], header: Header) -> Bool {
+  bytes.size >= header_size
+    and bytes[..8] == magic.bytes
+    and match header.secret {
+      :written(secret) => bytes.load_le16(8) == 1 and bytes.load_le64(10) == secret
+      :left_out(check) => bytes.load_le16(8) == 2 and bytes.load_le64(10) == check
+    }
+    and bytes.load_le64(18) == header.buckets
+    and bytes.load_le32(26) == header.month
+}
+
 pub fn put_header(edit out: List<u8>, header: Header) {
+  require out.is_empty()
+  claim out.size == header_size and starts_with_header(out, header)
+
   (version, secret_or_check): (Version, u64) = match header.secret {
     :written(secret) => (1, secret)
     :left_out(check) => (2, check)
@@ -207,6 +224,18 @@ fn parse_entry(bytes: [u8], count: ArticleCount) -> Entry? {
   }
 
   Entry { record, position: try Position.of(bytes[12]) }
+}
+
+// Whether a header's bytes, taken as a Decoder takes them, give that header again.
+pub fn header_reads_back(header: Header) -> Bool {
+  claim result
+
+  var bytes = List<u8>()
+  put_header(edit bytes, header)
+  (part, _) = parse(:version, bytes[8..10], 0) catch _ { return false }
+  if bytes.size != 10 + part.size() { return false }
+  (next, item) = parse(part, bytes[10..], 0) catch _ { return false }
+  next is :count and item == :header(header)
 }
 
 // Whether an entry's bytes, taken as a Decoder takes them, give that entry again.

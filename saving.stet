@@ -2,7 +2,7 @@
 part of meter
 
 // How far a save has got. It borrows nothing, so the meter can serve requests between pieces.
-pub type Save { header: Header, next_bucket: Size = 0, checksum: u32 = 0 }
+pub type Save { internal header: Header, next_bucket: Size = 0, checksum: u32 = 0 }
 
 // A save was continued on a meter with another secret or size than the one that began it.
 pub data OtherMeter {}
@@ -23,6 +23,8 @@ pub fn Meter.begin_save<allowance>(self, month: YearMonth) -> Save {
 // The same, but the secret is left out, so a restore has to be given it. The save still holds
 // readers' ids and counts, unencrypted.
 pub fn Meter.begin_save_without_secret<allowance>(self, month: YearMonth) -> Save {
+  claim result.header.secret is :left_out(check) and check == save_format.check_of(@secret)
+
   Save { header: Header { ..@header(month_number(month)), secret: Secret.hiding(@secret) } }
 }
 
@@ -31,6 +33,11 @@ pub fn Meter.begin_save_without_secret<allowance>(self, month: YearMonth) -> Sav
 //
 // A record never moves, so one that lasts through the save is met exactly once.
 pub fn Meter.next_piece<allowance>(self, edit save: Save) -> List<u8>? fails OtherMeter {
+  claim save.header == (old save).header
+  claim if succeeds and (old save).next_bucket == 0 {
+    result is some(first) and save_format.starts_with_header(first, save.header)
+  }
+
   claim terminates
 
   Header { secret, buckets, month } = save.header

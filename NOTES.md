@@ -40,7 +40,7 @@
 
 ### Restoring
 - A restore of either kind of save may be given a secret, which the new meter then has. With none, it takes the save's own, and a save that left that out is refused because the secret is needed.
-- Given another secret than its own, a save is refused, unless it has no records.
+- Given another secret than its own, a save is refused, unless it has no records. For a save that left the secret out, that goes by its 64-bit check.
 - The secret is judged last, by `finish`. So a save that's damaged or cut short is refused for that, and never blamed on the secret.
 - With the same slots and allowance, everyone is kept. If no request came between the pieces, every request in the named month or after gets the old meter's answer. Slots are the same if they round up to the same multiple of 8.
 - With other slots, a record is left out for room only if both of its own buckets are full, so one that gives way first tries its other bucket. The order of eviction in the named month decides who gives way. In a tie, it's the record that's looking for a slot.

@@ -34,7 +34,7 @@ To share a meter between tasks or cores, put it behind a `locked port`, as tests
 ## Across a restart
 A meter lives in memory. To keep its counts, or to give it more slots or another allowance, save it as bytes and restore a new one from them.
 
-**A save holds the secret and readers' ids, unencrypted.** Whoever reads it can pose as those readers, and work out which articles they've opened. Keep it as private as their cookies. Its checksum only catches accidents, so whoever can write it can set anyone's count.
+**An ordinary save holds the secret and readers' ids, unencrypted.** Whoever reads it can pose as those readers, and work out which articles they've opened. Keep it as private as their cookies. Its checksum only catches accidents, so whoever can write it can set anyone's count.
 
 This program, which is demo/restart.stet, restores from a file at its start, and begins empty if that fails for any reason.
 
@@ -86,18 +86,20 @@ fn main() {
 | Call | What it does |
 |-|-|
 | `begin_save(month)` | Returns a `Save` of that month's records and all later ones. |
+| `begin_save_without_secret(month)` | Returns the same, but with the secret left out. |
 | `next_piece(edit save)` | Returns the save's next bytes, which may be empty, or none once it's complete. It fails if the save was begun on a meter with another secret or size. |
 | `Restore<allowance>.new(slots)` | Begins a restore. The slots and the allowance needn't be those that were saved. |
+| `Restore<allowance>.new(slots, secret)` | Begins a restore of either kind of save, into a meter with that secret. |
 | `feed(bytes)` | Takes the save's next bytes, which may be cut anywhere. |
 | `finish()` | Returns the new `meter`, and how many records were `kept` and `left_out`. |
 
-`feed` and `finish` fail with a `Refusal`, which is `not_a_save`, `unknown_version`, `cut_short`, `runs_on` or `damaged`. There's then no meter, and its table is freed.
+`feed` and `finish` fail with a `Refusal`, which is `not_a_save`, `unknown_version`, `cut_short`, `runs_on`, `damaged`, `secret_needed` or `wrong_secret`. Only `finish` gives the last two, once it knows that the save is whole. There's then no meter, and its table is freed.
 
 Requests may be served between pieces, so a server holds its lock for one piece at a time. A record that lasts through the save is in it, with at least the articles that it had at the start. Whatever was opened after its piece was made is forgotten.
 
 With the same slots and allowance, everyone is kept. With other slots, a record is left out if both of its buckets are full and it's the first to give way. With a smaller allowance, a record that has more articles than that is left out whole. Those readers start the month again. NOTES.md has the details, and save_format.stet has the format.
 
-A save takes 36 bytes, and for each record 15 more and 2 an article. Here are ten million slots with an allowance of 5, where readers have opened three articles on average, or between four and five in the full table:
+A save of either kind takes 36 bytes, and for each record 15 more and 2 an article. Here are ten million slots with an allowance of 5, where readers have opened three articles on average, or between four and five in the full table:
 
 | Records | The save | Saving to a file | One piece | Restoring | Peak memory |
 |-|-|-|-|-|-|
@@ -106,6 +108,31 @@ A save takes 36 bytes, and for each record 15 more and 2 an article. Here are te
 | 10 million | 238 MB | 0.2 s | 35 µs | 2.2 s | 221 MB |
 
 A slower disk adds to those times. To measure your own, run `stet build bench/restart.stet -o tmp/restart`, then `tmp/restart save tmp/save 10000000 5000000`, and then the same with `restore`.
+
+### Leaving out the secret
+If the secret mustn't be copied into backups, keep it yourself, and hand it in at the restart. With `secret` from your key store, three calls in the program above become:
+
+```stet
+var save = free.begin_save_without_secret(month)
+
+var restore = Restore<3>.new(slots, secret)
+
+// To begin empty, use that secret too. A random one would be lost, and its saves with it.
+Meter<3>.new(slots, secret)
+```
+
+Such a save has the same records and pieces as an ordinary one, and exactly the same size, since an 8-byte check takes the secret's place. Two readers with five articles between them take 76 bytes either way. Releases from before this kind refuse it as an unknown version.
+
+| The save | No secret is given | Its own is given | Another is given |
+|-|-|-|-|
+| Ordinary | Restored | Restored | `wrong_secret` |
+| Without the secret | `secret_needed` | Restored | `wrong_secret` |
+
+So a program that's changing over needn't know which kind it has, but it has to give the secret that its meter already had. Under another, rereads would be charged and readers blocked early, so only a save with no records takes one. If your secret was drawn at random and never kept, it's the little-endian number in the eight bytes at offset 10 of an ordinary save.
+
+**Such a save still isn't encrypted, and it holds readers' ids and counts.** Whoever reads it can pose as those readers, and see how many articles each has opened in which month. Keep it as private as their cookies.
+
+Nor does it put the secret out of a determined reader's reach. A guess can be tested against the check, so draw all 64 bits at random. And the fingerprints and the order of the records come from the secret by a hash that's fast rather than cryptographic, so someone may be able to work it out from those, and then which articles were opened.
 
 ## Size and speed
 A reader hashes to two buckets of four slots. A slot takes 12 + 2 × allowance bytes: the reader's whole id, a stamp with the month and a count, and a 16-bit fingerprint of each article. A new article is mistaken for a reread, and so is free, about once in 65,536 tries for each article that its reader has paid for.
@@ -138,7 +165,7 @@ These hold for any table size, secret and order of requests, at every allowance 
 - Those three never allocate or free memory, and always finish. `new` makes the slots that were asked for, and fewer than 8 more.
 - No call panics, apart from `Meter.new` or `Restore.new` with no slots or an allowance that's out of range, or any call that runs out of memory. So no bytes can crash a restore. `next_piece`, `feed` and `finish` always finish, and a restore that has refused some bytes never gives a meter.
 
-These are about the records that a save takes from one meter and a restore puts in another, of any size. That the save's bytes carry exactly those records is only tested, apart from the last line.
+These are about the records that a save of either kind takes from one meter and a restore puts in another, of any size and with the same secret. That the save's bytes carry exactly those records is only tested, apart from the last line.
 
 - A restart blocks nobody early: the first rule above holds in the new meter, whatever requests came before, during or after the save.
 - A reader who's kept has used as many credits as before, and can reread their articles at no cost. That's proved for a save with no requests between its pieces.
@@ -146,12 +173,19 @@ These are about the records that a save takes from one meter and a restore puts 
 - Any other record is lost only if both of its own buckets are then full, of records that don't give way before it.
 - One record's bytes read back as that record.
 
+These are about the secret.
+
+- A save that leaves out the secret begins with a header that has only the format's name and version, the secret's check, the table's size and the month. A header's bytes read back as that header.
+- If a restore is given a secret, any meter that it returns has that one.
+- A record is only ever restored under a secret that matches the header. The save's own always does, and no other does, unless the secret was left out and the two have the same check.
+
 ### Where the proofs stop
 - **Other allowances.** Stet proves generic code one size at a time. At another allowance, your own program's release proves that the package can't panic, or else refuses to build. To prove the rest at 42, say, run `slow/allowances.sh 42`. With no arguments it proves 17 to 65, and those around each larger power of two, but it isn't part of the gate.
 - **A change of allowance.** The first two rules about a restart are proved for a restore at the same allowance, and from 5 to 3 and to 8.
 - **Reads.** That proof is about calls of `touch`. The compiler keeps the list of buckets private to table.stet, but that each of its methods calls `touch` is only plain from its few lines. Comparing whole tables with `==` would go around it too.
 - **Allocation.** The compiler checks that here, for native code. It doesn't check it again in your program, or for JavaScript.
 - **The hashes.** The proofs would hold for a bad hash, even one that made every article free.
+- **The check.** The proofs would hold for a bad one, even one that gave the secret away. It's SipHash, so a wrong secret should pass about once in 2^64 tries.
 - **The caller's month and ids** are taken as given. NOTES.md says what a wrong month can do.
 
 The limits on the slots and the allowance are checked at run time, unless your program's build proves them.
@@ -159,11 +193,13 @@ The limits on the slots and the allowance are checked at run time, unless your p
 ## What's only tested
 - That the hashes spread readers evenly and tell articles apart, at the rate given above, which is what keeps evictions and free articles rare.
 - That every answer matches the plain version in tests/plain.tests, down to which articles collide and who loses a tie.
-- That a program which imports the package can be released, and then spends each allowance to the last credit, which a restart doesn't give back. test/importer.sh tries eight allowances from 1 to 32,767.
+- That a program which imports the package can be released, and then spends each allowance to the last credit, which a restart from either kind of save doesn't give back. test/importer.sh tries eight allowances from 1 to 32,767.
 - That a slot takes the bytes given above.
 - That tasks which share a meter through a port get one allowance between them, and can save it meanwhile.
 - That a save holds every record that lasts through it, however its bytes are cut, and that `kept` and `left_out` are right.
 - That with the same slots and allowance everyone is kept, and later requests get the old meter's answers.
 - That bytes which are cut short, changed, too long or of another version are refused, as are made-up records that no meter could have saved.
-- That a sample save of version 1 is still written and read, byte for byte, and that a save has the sizes given above. The times and the memory were measured by hand.
+- That a secret which is left out isn't anywhere else in the save, that its check is SipHash's, and that the two kinds otherwise have the same pieces and restore alike.
+- That a missing or wrong secret is refused with that reason, and that damage is never taken for one.
+- That sample saves of both kinds are still written and read, byte for byte, and that a save has the sizes given above. The times and the memory were measured by hand.
 - That the program above keeps its last save through a crash, a power loss or a full disk.

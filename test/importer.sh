@@ -19,16 +19,17 @@ $first_line
 import news/meter { Article, Meter, Reader, Restore }
 import time { YearMonth }
 
-fn restarted<allowance>(free: Meter<allowance>, month: YearMonth) -> Meter<allowance> {
+fn restarted<allowance>(free: Meter<allowance>, month: YearMonth, secret: u64?) -> Meter<allowance> {
   require 1 <= allowance <= meter.max_allowance
 
-  var save = free.begin_save(month), restore = Restore<allowance>.new(slots: 16)
+  var save = if secret is none { free.begin_save(month) } else { free.begin_save_without_secret(month) }
+  var restore = Restore<allowance>.new(slots: 16, secret)
   while free.next_piece(edit save) is some(piece) { restore.feed(piece) }
   restore.finish().meter
 }
 
 // Opens new articles until the reader is blocked, which fills their slot's count to the top. They
-// then have to stay blocked, and keep their rereads, across a restart.
+// then have to stay blocked, and keep their rereads, across a restart from each kind of save.
 fn spend<allowance>(secret: u64) {
   require 1 <= allowance <= meter.max_allowance
 
@@ -39,7 +40,7 @@ fn spend<allowance>(secret: u64) {
   for id in 0..100_000 {
     decision = free.open(ann, Article(u64(id)), december)
     if not decision.is_allowed {
-      var new = restarted(free, december)
+      var new = restarted(restarted(free, december, none), december, secret)
       if new.open(ann, Article(u64(id)), december).is_allowed { Console.print("forgotten") }
       can_reread = free.open(ann, Article(0), december).is_allowed
         and new.open(ann, Article(0), december).is_allowed

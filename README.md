@@ -132,7 +132,7 @@ So a program that's changing over needn't know which kind it has, but it has to 
 
 **Such a save still isn't encrypted, and it holds readers' ids and counts.** Whoever reads it can pose as those readers, and see how many articles each has opened in which month. Keep it as private as their cookies.
 
-Nor does it put the secret out of a determined reader's reach. A guess can be tested against the check, so draw all 64 bits at random. And the fingerprints and the order of the records come from the secret by a hash that's fast rather than cryptographic, so someone may be able to work it out from those, and then which articles were opened.
+Nor does it put the secret out of a determined reader's reach. A guess can be tested against the check, so draw all 64 bits at random. And the fingerprints and the order of the records come from the secret by a hash that's fast rather than cryptographic. **From two months' saves of a million slots or more, a review worked out the secret in under a minute** (REVIEWS.md). Whoever has it can tell which articles were opened.
 
 ## Size and speed
 A reader hashes to two buckets of four slots. A slot takes 12 + 2 × allowance bytes: the reader's whole id, a stamp with the month and a count, and a 16-bit fingerprint of each article. A new article is mistaken for a reread, and so is free, about once in 65,536 tries for each article that its reader has paid for.
@@ -153,31 +153,37 @@ To measure your own, run `stet build bench/main.stet -o tmp/bench && tmp/bench 1
 bench/newspaper.stet plays three months of a large newspaper, with 5 million readers and 20 million requests a month, answered one at a time. In 10 million slots, which take 220 MB, a request takes about 60 ns. Run it with `stet build bench/newspaper.stet -o tmp/newspaper && tmp/newspaper 10000000 5000000`.
 
 ## What's proved
-These hold for any table size, secret and order of requests, at every allowance from 1 to 16, and at 32,767.
+These hold for any table size, secret and order of requests, at every allowance from 1 to 16, and at 32,767. A *record* is one reader's articles for one month.
 
+### Requests
 - Nobody is blocked until they've been given their whole allowance of different articles in that month, and `remaining` is never below what an exact count would leave. So each month starts with every credit.
 - An article that was allowed can be reopened at no cost, until its reader loses their slot. A reread or a refusal changes nothing in the table.
 - An article whose fingerprint is new to the reader costs exactly one credit, and is refused if there's none left. Until a reader loses their slot, the articles that they're given have no more different fingerprints than the allowance.
 - A request leaves every other record as it was, except the one in the slot that a newcomer takes. So it wipes one at most, even if several tie or are from other months.
 - A record of the request's month, or of the next, is wiped only if both buckets are full of such records, and none of them has fewer articles.
-- A record of any later month is wiped only if neither bucket has an empty slot, so a server whose clock is behind doesn't wipe today's readers while it has room. Of several such records the oldest goes first, and then the one with the fewest articles.
+- A record from two or more months after the request's is wiped only if neither bucket has an empty slot, so a server whose clock is behind doesn't wipe today's readers while it has room. Of several such records the oldest goes first, and then the one with the fewest articles.
 - `open`, `remaining` and `prefetch` read only their reader's two buckets, and `open` changes only those. So nothing is swept.
-- Those three never allocate or free memory, and always finish. `new` makes the slots that were asked for, and fewer than 8 more.
-- No call panics, apart from `Meter.new` or `Restore.new` with no slots or an allowance that's out of range, or any call that runs out of memory. So no bytes can crash a restore. `next_piece`, `feed` and `finish` always finish, and a restore that has refused some bytes never gives a meter.
+- Those three never allocate or free memory, and always finish. `Meter.new` makes the slots that were asked for, and fewer than 8 more.
 
-These are about the records that a save of either kind takes from one meter and a restore puts in another, of any size and with the same secret. That the save's bytes carry exactly those records is only tested, apart from the last line.
+### Crashes and refusals
+- No call panics unless memory runs out, or `Meter.new` or `Restore.new` is given no slots or an allowance that's out of range. So no bytes can crash a restore.
+- Each call of `next_piece`, `feed` or `finish` returns.
+- A restore that has refused some bytes never gives a meter.
 
-- A restart blocks nobody early: the first rule above holds in the new meter, whatever requests came before, during or after the save.
+### Restarts
+These are proved for the step that moves one record from the old meter to a new one, of any size and with the same secret. **A whole save and restore is only tested:** that the save ends and has every record, that `feed` passes each one on, and that `finish` accepts a good save and returns a meter with the slots that you asked for.
+
+- A restart blocks nobody early: the first rule for requests holds in the new meter, whatever requests came before, during or after the save.
 - A reader who's kept has used as many credits as before, and can reread their articles at no cost. That's proved for a save with no requests between its pieces.
-- Restoring a record leaves it, and every other, either whole or gone. A second record for the same reader and month changes nothing, and nor does one with more articles than the allowance.
-- Any other record is lost only if both of its own buckets are then full, of records that don't give way before it.
-- One record's bytes read back as that record.
+- A record is kept whole or not at all.
+- A record is skipped if it has more articles than the allowance, or if the new meter already has one for that reader and month. Skipping it changes nothing.
+- Otherwise, a record is lost only if both of its buckets are full, and nothing in them would be evicted before it.
+- The bytes that are written for one record, or for the header, read back as the same values.
 
-These are about the secret.
-
-- A save that leaves out the secret begins with a header that has only the format's name and version, the secret's check, the table's size and the month. A header's bytes read back as that header.
-- If a restore is given a secret, any meter that it returns has that one.
-- A record is only ever restored under a secret that matches the header. The save's own always does, and no other does, unless the secret was left out and the two have the same check.
+### The secret
+- A save that leaves out the secret has only its check in the header, beside the format's name and version, the table's size and the month. That the secret isn't written elsewhere is only tested. Nothing proves that it can't be worked out, and [it can](#leaving-out-the-secret).
+- A record is only restored into a meter that has the save's own secret or, if the save left that out, one with the same check.
+- If a restore is given a secret, the new meter has that one. It's proved that the meter gets the secret that the restore has stored, but only tested that this is the one that you passed in.
 
 ### Where the proofs stop
 - **Other allowances.** Stet proves generic code one size at a time. At another allowance, your own program's release proves that the package can't panic, or else refuses to build. To prove the rest at 42, say, run `slow/allowances.sh 42`. With no arguments it proves 17 to 65, and those around each larger power of two, but it isn't part of the gate.

@@ -1,5 +1,18 @@
-import system { FakeDisk }
-import server/scenarios { CommandResult, check_all_or_nothing, run_command, write_file }
+// The numbered cases are those of the ticket "Stop losing good saves at a restart, and say what a
+// backup gives away". Those that need a secret to be given are in test/readme.sh.
+import system { FakeDisk, FakeEnv, FakeStdout }
+import server/scenarios { CommandResult, check_all_or_nothing, run_command }
+import server/scenarios { read_file_bytes, remove_file, write_file }
+
+const save_file = "private/meter.save"
+
+fn last_save() -> List<u8> { read_file_bytes(save_file) else panic("a run has saved") }
+
+fn expect_stop(arguments: Str, reason: Str) {
+  before = last_save()
+  expect run_command(arguments) == CommandResult { exit_code: 1, stderr: "error: {reason}\n" }
+  expect last_save() == before
+}
 
 test "the counts last from one run to the next" with scenarios {
   scenarios.run(main, autostart: false, () => {
@@ -11,12 +24,47 @@ test "the counts last from one run to the next" with scenarios {
   })
 }
 
-test "it begins empty if the save can't be restored" with scenarios {
+// A scenario can't choose what a read returns, so this calls `main` on a fake disk.
+test "case 3: it stops after a read error, and the next run carries on"
+    with Fs, Disk, FileInfo, FileControl = FakeDisk.new(),
+      Env = FakeEnv.new(),
+      Console = FakeStdout.new() {
+  Env.arguments = ["a", "b", "c"]
+  expect main() == 0
+  before = io.read(save_file)
+
+  Env.arguments = ["d"]
+  Console.out.clear()
+  Disk.read_at_yielding.answer_next(:failed(:other))
+  expect main() == 1
+  expect Console.out.is_empty() and io.read(save_file) == before
+
+  expect main() == 0
+  expect Console.out == "subscribe\n".bytes
+}
+
+test "case 4: it stops at an unknown version, until the save is removed" with scenarios {
+  scenarios.run(main, autostart: false, () => {
+    _ = run_command("a b c")
+    var save = last_save()
+    save.store_le16(8, 3)
+    write_file(save_file, save)
+    expect_stop("d", "the save is of version 3, which this release can't read")
+    remove_file(save_file)
+    expect run_command("d") == CommandResult {
+      stdout: "2 left\n",
+      stderr: "beginning empty: \"private/meter.save\": no such file or folder\n",
+    }
+  })
+}
+
+test "case 5: it begins empty if the save is cut short" with scenarios {
   scenarios.run(main, autostart: false, () => {
     _ = run_command("soup snow")
-    write_file("private/meter.save", "METERSAV")
-    expect run_command("vote")
+    write_file(save_file, "METERSAV")
+    expect run_command("a")
       == CommandResult { stdout: "2 left\n", stderr: "beginning empty: the save is cut short\n" }
+    expect run_command("b").stdout == "1 left\n"
   })
 }
 

@@ -15,3 +15,52 @@ stet release
 out/main soup
 out/main soup 2> logged.txt
 grep -q 'kept 1 records' logged.txt
+
+# The rest tries it with README.md's changes for leaving out the secret. The numbered cases are
+# those of the ticket "Stop losing good saves at a restart, and say what a backup gives away".
+cp out/main unchanged
+cp src/main.stet unchanged.txt
+change() { grep -x "$1" "$package/README.md"; }
+begin_save=$(change 'var save = .*')
+begin_restore=$(change 'var restore = .*')
+begin_empty=$(change 'Meter<3>.new(.*')
+for secret in 7 8; do
+  sed -e "s/var save = .*/$begin_save/" -e "s/var restore = .*/$begin_restore/" \
+    -e "s/Meter<3>.new(.*/$begin_empty/" unchanged.txt > src/main.stet
+  printf '\nconst secret: u64 = %s\n' $secret >> src/main.stet
+  stet build src/main.stet -o with_$secret
+done
+
+# Takes the answers, and then a command.
+expect_answers() {
+  answers=$1
+  shift
+  "$@" > printed.txt
+  printf "$answers" | diff - printed.txt
+}
+
+# Takes the reason, and then a command.
+expect_stop() {
+  reason=$1
+  shift
+  cp private/meter.save before.save
+  status=0
+  "$@" > printed.txt 2> logged.txt || status=$?
+  echo "error: $reason" | diff - logged.txt
+  test $status = 1
+  test ! -s printed.txt
+  cmp before.save private/meter.save
+}
+
+# Case 1: neither a wrong secret nor a missing one costs the counts.
+rm -r private
+expect_answers '2 left\n1 left\n0 left\nsubscribe\n' ./with_7 a b c d
+expect_stop 'the save was made with another secret' ./with_8 d
+expect_stop 'the secret is needed, since the save leaves it out' ./unchanged d
+expect_answers 'subscribe\n0 left\n' ./with_7 d a
+
+# Case 2: nor does changing over with a secret that isn't the meter's.
+rm -r private
+expect_answers '2 left\n1 left\n0 left\n' ./unchanged a b c
+expect_stop 'the save was made with another secret' ./with_8 d
+expect_answers 'subscribe\n' ./unchanged d

@@ -1,8 +1,9 @@
 // The numbered cases are those of the ticket "Stop losing good saves at a restart, and say what a
 // backup gives away". Those that need a secret to be given are in test/readme.sh.
-import system { FakeDisk, FakeEnv, FakeStdout }
+import system { FakeDisk, FakeEnv, FakeStdout, FsError }
 import server/scenarios { CommandResult, check_all_or_nothing, run_command }
 import server/scenarios { read_file_bytes, remove_file, write_file }
+import ../tests/saves { Kind, ann_and_bob, saved }
 
 const save_file = "private/meter.save"
 
@@ -68,11 +69,66 @@ test "case 5: it begins empty if the save is cut short" with scenarios {
   })
 }
 
-// After a read error the program rightly begins empty, so the next test has the disk's errors.
-test "a crash or a power loss leaves the last save or the new one" with scenarios {
+test "a save that's whole is kept, unless it was restored" (
+  version: u16,
+  secret: u64,
+  later_format: List<u8>,
+) with scenarios {
+  scenarios.run(main, autostart: false, () => {
+    write_file(save_file, saved(ann_and_bob(secret), kind: :without_secret))
+    expect_stop("d", "the secret is needed, since the save leaves it out")
+
+    // A later release may put anything after its version.
+    if version is not 1 | 2 {
+      write_file(save_file, concat(["METERSAV", version.le_bytes(), later_format]))
+      expect_stop("d", "the save is of version {version}, which this release can't read")
+    }
+  })
+}
+
+// What can leave a save beyond repair. A change to its version is left to the test above.
+type Offset = Int where 0 <= it < 76
+type OutsideVersion = Offset where it is not 8 | 9
+type Bit = Int where 0 <= it < 8
+type Damage = cut(Offset) | added(u8) | flipped(OutsideVersion, Bit)
+
+test "a save that nothing could restore keeps nobody from reading" (kind: Kind, damage: Damage)
+    with scenarios {
+  var save = saved(ann_and_bob(), kind: kind)
+  match damage {
+    :cut(size) => save.truncate(size)
+    :added(byte) => save.push(byte)
+    :flipped(at, bit) => save[at] ^= u8(1) << bit
+  }
+
+  scenarios.run(main, autostart: false, () => {
+    write_file(save_file, save)
+    run = run_command("a")
+    expect run.exit_code == 0 and run.stdout == "2 left\n"
+    expect run.stderr.starts_with("beginning empty: ")
+    expect run_command("b").stdout == "1 left\n"
+  })
+}
+
+test "a save outlasts any reason for failing to read it"
+    with Fs, Disk, FileInfo, FileControl = FakeDisk.new(),
+      Env = FakeEnv.new(),
+      Console = FakeStdout.new() {
+  Env.arguments = ["a", "b", "c"]
+  expect main() == 0
+  before = io.read(save_file)
+
+  Env.arguments = ["d"]
+  Console.out.clear()
+  Disk.read_at_yielding.answer_next(:failed(each(FsError.all)))
+  expect main() == 1
+  expect Console.out.is_empty() and io.read(save_file) == before
+}
+
+test "a crash, a power loss or a disk error leaves the last save or the new one" with scenarios {
   scenarios.run(main, autostart: false, () => {
     _ = run_command("soup")
-    check_all_or_nothing("snow", except: [:error])
+    check_all_or_nothing("snow")
   })
 }
 

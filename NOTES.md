@@ -18,6 +18,7 @@
 11. A save reads the same on any machine, and in every later release. It holds fingerprints, so the hashes that make them are part of its format.
 12. If I ask for the secret to be left out, it isn't written in the save.
 13. The saves that I already have still restore as they did.
+14. README.md's restart program never replaces a save that the right secret, a later release or another try could have restored.
 
 ## Other rules
 ### Requests

@@ -36,11 +36,15 @@ A meter lives in memory. To keep its counts, or to give it more slots or another
 
 **An ordinary save holds the secret and readers' ids, unencrypted.** Whoever reads it can pose as those readers, and work out which articles they've opened. Keep it as private as their cookies. Its checksum only catches accidents, so whoever can write it can set anyone's count.
 
-This program, which is demo/restart.stet, restores from a file at its start, and begins empty if that fails for any reason.
+This program, which is demo/restart.stet, restores from a file at its start, and saves to it at its end.
+
+- It begins empty only if there's no save, or if the bytes aren't a save, are cut short, run on or are damaged.
+- If the restore fails for any other reason, such as a wrong or missing secret, a read error or an unknown version, it stops. It says why on standard error, answers no request, exits with 1 and leaves the save exactly as it was, since the right secret, another try or a later release may restore it.
+- To begin empty on purpose, remove the save.
 
 ```stet
 import io
-import news/meter { Article, Meter, Reader, Restore }
+import news/meter { Article, Meter, Reader, Refusal, Restore }
 import siphash { siphash }
 import time { YearMonth }
 
@@ -68,6 +72,15 @@ fn save_to(file: Path, free: Meter<3>, month: YearMonth) {
 fn main() {
   io.make_private_folders("private")  // A save holds the secret and readers' ids.
   var free = restore_from("private/meter.save") catch reason {
+    // This run will replace the save, so it goes on only if there's none that could be restored.
+    has_nothing_to_lose = match reason {
+      // A failing disk can say this of a file that's there, so look again.
+      io.Error { reason: :missing, .. } => io.stat("private/meter.save") is none
+      Refusal(:not_a_save | :cut_short | :runs_on | :damaged) => true
+      else => false
+    }
+
+    if not has_nothing_to_lose { fail reason }
     Log.line("beginning empty: {reason}")
     Meter<3>.new(slots, secret: Random.bytes(8).load_le64(0))
   }
@@ -93,7 +106,7 @@ fn main() {
 | `feed(bytes)` | Takes the save's next bytes, which may be cut anywhere. |
 | `finish()` | Returns the new `meter`, and how many records were `kept` and `left_out`. |
 
-`feed` and `finish` fail with a `Refusal`, which is `not_a_save`, `unknown_version`, `cut_short`, `runs_on`, `damaged`, `secret_needed` or `wrong_secret`. Only `finish` gives the last two, once it knows that the save is whole. There's then no meter, and its table is freed.
+`feed` and `finish` fail with a `Refusal`, which is `not_a_save`, `unknown_version`, `cut_short`, `runs_on`, `damaged`, `secret_needed` or `wrong_secret`. Only `finish` gives the last two, once it knows that the save is whole. There's then no meter, and its table is freed. A later release may add reasons, so match them with an `else`, and have that keep the save.
 
 Requests may be served between pieces, so a server holds its lock for one piece at a time. A record that lasts through the save is in it, with at least the articles that it had at the start. Whatever was opened after its piece was made is forgotten.
 
@@ -208,4 +221,5 @@ The limits on the slots and the allowance are checked at run time, unless your p
 - That a secret which is left out isn't anywhere else in the save, that its check is SipHash's, and that the two kinds otherwise have the same pieces and restore alike.
 - That a missing or wrong secret is refused with that reason, and that damage is never taken for one.
 - That sample saves of both kinds are still written and read, byte for byte, and that a save has the sizes given above. The times and the memory were measured by hand.
-- That the program above keeps its last save through a crash, a power loss or a full disk.
+- That the program above keeps its last save through a crash, a power loss, a disk error or a full disk.
+- That it begins empty only for the reasons given above, and otherwise stops and leaves the save as it was, with or without the changes for leaving out the secret.

@@ -1,5 +1,5 @@
 import io
-import meter { Article, Meter, Reader, Restore }
+import meter { Article, Meter, Reader, Refusal, Restore }
 import siphash { siphash }
 import time { YearMonth }
 
@@ -27,6 +27,15 @@ fn save_to(file: Path, free: Meter<3>, month: YearMonth) {
 fn main() {
   io.make_private_folders("private")  // A save holds the secret and readers' ids.
   var free = restore_from("private/meter.save") catch reason {
+    // This run will replace the save, so it goes on only if there's none that could be restored.
+    has_nothing_to_lose = match reason {
+      // A failing disk can say this of a file that's there, so look again.
+      io.Error { reason: :missing, .. } => io.stat("private/meter.save") is none
+      Refusal(:not_a_save | :cut_short | :runs_on | :damaged) => true
+      else => false
+    }
+
+    if not has_nothing_to_lose { fail reason }
     Log.line("beginning empty: {reason}")
     Meter<3>.new(slots, secret: Random.bytes(8).load_le64(0))
   }

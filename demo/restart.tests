@@ -2,7 +2,7 @@
 // backup gives away". Those that need a secret to be given are in test/readme.sh.
 import system { FakeDisk, FakeEnv, FakeStdout, FsError }
 import server/scenarios { CommandResult, check_all_or_nothing, run_command }
-import server/scenarios { read_file_bytes, remove_file, write_file }
+import server/scenarios { read_file_bytes, remove_file, set_disk_fault, start_command, write_file }
 import ../tests/saves { Kind, ann_and_bob, saved }
 
 const save_file = "private/meter.save"
@@ -66,6 +66,25 @@ test "case 5: it begins empty if the save is cut short" with scenarios {
     expect run_command("a")
       == CommandResult { stdout: "2 left\n", stderr: "beginning empty: the save is cut short\n" }
     expect run_command("b").stdout == "1 left\n"
+  })
+}
+
+test "case 6: eight runs at once share one allowance, and one that's killed keeps nobody waiting"
+    with scenarios {
+  scenarios.run(main, autostart: false, () => {
+    expect run_command("a").stdout == "2 left\n"
+    runs = List.filled_by(8, at => start_command("article{at}"))
+    for run in runs { expect run.wait_for_exit(1m) == 0 }
+    expect runs.map(run => run.stdout()).sorted()
+      == ["0 left\n", "1 left\n"] + List.filled(6, Text("subscribe\n"))
+
+    set_disk_fault(:stalled(save_file))
+    stuck = start_command("y")
+    expect stuck.wait_for_exit(1s) is none
+    stuck.signal(:kill)
+    set_disk_fault(:ok)
+    next = start_command("z")
+    expect next.wait_for_exit(1s) == 0 and next.stdout() == "subscribe\n"
   })
 }
 

@@ -64,3 +64,24 @@ rm -r private
 expect_answers '2 left\n1 left\n0 left\n' ./unchanged a b c
 expect_stop 'the save was made with another secret' ./with_8 d
 expect_answers 'subscribe\n' ./unchanged d
+
+# Case 6: eight runs at once share one allowance.
+rm -r private
+expect_answers '2 left\n' ./unchanged a
+runs=
+for article in b c d e f g h i; do
+  ./unchanged $article > $article.answer &
+  runs="$runs $!"
+done
+for run in $runs; do wait $run; done
+expect_answers '0 left\n1 left\nsubscribe\nsubscribe\nsubscribe\nsubscribe\nsubscribe\nsubscribe\n' \
+  sort ./*.answer
+
+# A run that's killed keeps nobody waiting. This one is stuck midway, since it fills its pipe.
+mkfifo pipe
+./unchanged $(seq 20000) > pipe &
+stuck=$!
+exec 3< pipe
+read -r first_answer <&3
+kill -KILL $stuck
+expect_answers 'subscribe\n' timeout 60 ./unchanged z

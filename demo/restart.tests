@@ -1,7 +1,7 @@
 // The numbered cases are those of the ticket "Stop losing good saves at a restart, and say what a
 // backup gives away". Those that need a secret to be given are in test/readme.sh.
 import system { FakeDisk, FakeEnv, FakeStdout, FsError }
-import server/scenarios { CommandResult, check_all_or_nothing, run_command }
+import server/scenarios { CommandResult, check_all_or_nothing, check_concurrent, run_command }
 import server/scenarios { read_file_bytes, remove_file, set_disk_fault, start_command, write_file }
 import ../tests/saves { Kind, ann_and_bob, saved }
 
@@ -85,6 +85,32 @@ test "case 6: eight runs at once share one allowance, and one that's killed keep
     set_disk_fault(:ok)
     next = start_command("z")
     expect next.wait_for_exit(1s) == 0 and next.stdout() == "subscribe\n"
+  })
+}
+
+test "however two runs overlap, they answer and save as one after the other would" with scenarios {
+  scenarios.run(main, autostart: false, () => {
+    match each("no save", "a good save", "a save that's cut short") {
+      "no save" => {}
+      "a good save" => _ = run_command("a")
+      else => {
+        _ = run_command("a")
+        write_file(save_file, "METERSAV")
+      }
+    }
+
+    check_concurrent("b", "c", reads: ["b c d e"])
+  })
+}
+
+test "a run waits however long the one before it takes" with scenarios {
+  scenarios.run(main, autostart: false, () => {
+    _ = run_command("a b")
+    set_disk_fault(:slow(1h))
+    first = start_command("c")
+    second = start_command("d")
+    expect first.wait_for_exit(24h) == 0 and second.wait_for_exit(24h) == 0
+    expect [first.stdout(), second.stdout()].sorted() == ["0 left\n", "subscribe\n"]
   })
 }
 

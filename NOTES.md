@@ -19,6 +19,7 @@
 12. If I ask for the secret to be left out, it isn't written in the save.
 13. The saves that I already have still restore as they did.
 14. README.md's restart program never replaces a save that the right secret, a later release or another try could have restored.
+15. However that program's runs overlap, I get no more articles than if they had run one after another.
 
 ## Other rules
 ### Requests
@@ -50,3 +51,8 @@
 - A reader who was evicted and came back during the save may have two records in it for one month. If the first is still in the table when the second is read, the second is skipped, and counts as neither kept nor left out.
 - Bytes that aren't a save, are of an unknown version, are cut short, run on past the end or are damaged are refused with that reason. Once refused, a restore stays refused, and gives no meter.
 - The checksum only catches accidents. A made-up save with a right checksum is believed, unless it has a number that's out of range, more records than its table had slots, a record from before its month, or one that fits the allowance and lists a fingerprint twice.
+
+### README.md's restart program
+- A run waits with no time limit, and says what it's waiting for after 10 s. Runs that are waiting go in no set order.
+- A run that can't take the lock, for any reason but that it's held, stops without reading the save.
+- A run answers before it saves. So if it's killed or can't save, the articles that it gave aren't counted.

@@ -40,7 +40,8 @@ This program, which is demo/restart.stet, restores from a file at its start, and
 
 - It begins empty only if there's no save, or if the bytes aren't a save, are cut short, run on or are damaged.
 - If the restore fails for any other reason, such as a wrong or missing secret, a read error or an unknown version, it stops. It says why on standard error, answers no request, exits with 1 and leaves the save exactly as it was, since the right secret, another try or a later release may restore it.
-- To begin empty on purpose, remove the save.
+- To begin empty on purpose, remove the save while nothing is running.
+- One program at a time uses a save, since two would lose each other's counts. So a run waits until the one before it has saved or ended, and only then restores. A run that was killed keeps nobody waiting. Any other program that uses the save has to take the same lock, and private/meter.lock mustn't be removed while one is running.
 
 ```stet
 import io
@@ -71,6 +72,11 @@ fn save_to(file: Path, free: Meter<3>, month: YearMonth) {
 
 fn main() {
   io.make_private_folders("private")  // A save holds the secret and readers' ids.
+
+  // Waits for the run before this one, and keeps the next one out until this one has saved or
+  // ended. A lock on the save itself wouldn't do, since saving replaces that file.
+  _lock = io.lock("private/meter.lock")
+
   var free = restore_from("private/meter.save") catch reason {
     // This run will replace the save, so it goes on only if there's none that could be restored.
     has_nothing_to_lose = match reason {
@@ -223,3 +229,4 @@ The limits on the slots and the allowance are checked at run time, unless your p
 - That sample saves of both kinds are still written and read, byte for byte, and that a save has the sizes given above. The times and the memory were measured by hand.
 - That the program above keeps its last save through a crash, a power loss, a disk error or a full disk.
 - That it begins empty only for the reasons given above, and otherwise stops and leaves the save as it was, with or without the changes for leaving out the secret.
+- That runs of it which overlap answer and save as they would one after another, and that one which was killed keeps nobody waiting.

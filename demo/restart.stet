@@ -26,6 +26,11 @@ fn save_to(file: Path, free: Meter<3>, month: YearMonth) {
 
 fn main() {
   io.make_private_folders("private")  // A save holds the secret and readers' ids.
+
+  // Waits for the run before this one, and keeps the next one out until this one has saved or
+  // ended. A lock on the save itself wouldn't do, since saving replaces that file.
+  _lock = io.lock("private/meter.lock")
+
   var free = restore_from("private/meter.save") catch reason {
     // This run will replace the save, so it goes on only if there's none that could be restored.
     has_nothing_to_lose = match reason {

@@ -136,6 +136,36 @@ test "records are refused under any other secret" (secret: u64, other: u64) {
   }
 }
 
+// This is case 7 of the ticket "Stop losing good saves at a restart, and say what a backup gives
+// away".
+test "a single record is enough for another secret to be refused" {
+  kind = each(Kind.all)
+  var free = Meter<3>.new(1000, 7)
+  empty = restored<3>(saved(free, kind: kind), secret: 8)
+  expect empty.kept == 0 and empty.left_out == 0
+
+  open_some(edit free, ann, 1)
+  save = saved(free, kind: kind)
+  expect save.size == 53
+  expect restored<3>(save, secret: 8) fails :wrong_secret
+  var new = restored<3>(save, secret: 7)
+  expect new.kept == 1 and new.left_out == 0
+  expect new.meter.open(ann, Article(101), january) == allowed(2)
+}
+
+// Some of these records are next month's, and some wouldn't be kept under their own secret either,
+// for want of room or because they have more articles than the new allowance.
+test "any number of any records is refused under another secret" (seed: u64, secret: u64) {
+  var rng = random.new(seed), free = Meter<5>.new(1000, secret)
+  other = secret ^ max(rng.next(), 1)
+  for id in 0..12 {
+    open_some(edit free, Reader(u64(id)), 1 + rng.below(5), [january, february][rng.below(2)])
+    for kind in Kind.all {
+      expect restored<3>(saved(free, kind: kind), slots: 8, secret: other) fails :wrong_secret
+    }
+  }
+}
+
 test "a save with no records takes any secret" (secret: u64, other: u64) {
   save = saved(Meter<3>.new(1000, secret), kind: each(Kind.all))
   new = restored<3>(save, secret: other)

@@ -202,6 +202,7 @@ These are proved for the step that moves one record from the old meter to a new 
 ### The secret
 - A save that leaves out the secret has only its check in the header, beside the format's name and version, the table's size and the month. That the secret isn't written elsewhere is only tested. Nothing proves that it can't be worked out, and [it can](#leaving-out-the-secret).
 - A record is only restored into a meter that has the save's own secret or, if the save left that out, one with the same check.
+- Once a restore has taken in even one record, kept or left out, `finish` gives no meter under any other secret than that. It's only tested that `feed` passes on the save's header and every record.
 - If a restore is given a secret, the new meter has that one. It's proved that the meter gets the secret that the restore has stored, but only tested that this is the one that you passed in.
 
 ### Where the proofs stop
@@ -225,7 +226,7 @@ The limits on the slots and the allowance are checked at run time, unless your p
 - That with the same slots and allowance everyone is kept, and later requests get the old meter's answers.
 - That bytes which are cut short, changed, too long or of another version are refused, as are made-up records that no meter could have saved.
 - That a secret which is left out isn't anywhere else in the save, that its check is SipHash's, and that the two kinds otherwise have the same pieces and restore alike.
-- That a missing or wrong secret is refused with that reason, and that damage is never taken for one.
+- That a missing or wrong secret is refused with that reason, even for a save of one record, and that damage is never taken for one.
 - That sample saves of both kinds are still written and read, byte for byte, and that a save has the sizes given above. The times and the memory were measured by hand.
 - That the program above keeps its last save through a crash, a power loss, a disk error or a full disk.
 - That it begins empty only for the reasons given above, and otherwise stops and leaves the save as it was, with or without the changes for leaving out the secret.

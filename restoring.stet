@@ -27,9 +27,10 @@ type Filling<allowance> {
   has_wrong_secret: Bool,
   kept: Int = 0,
   left_out: Int = 0,
+  has_records: ProofOnly<Bool> = proof_only(false),  // Whether the save has had any so far.
 } where 0 <= kept and 0 <= left_out and kept <= header.slots() - left_out
   claim @has_wrong_secret == not @header.secret.matches(@meter.secret)
-  claim if @has_wrong_secret { @kept == 0 }
+  claim if @has_wrong_secret { @kept == 0 and @has_records == (@left_out > 0) }
 
 // What one more record did to the table. The one that's left out may be another.
 internal type Outcome = added | one_left_out | already_there
@@ -67,6 +68,18 @@ pub fn Restore.feed<allowance>(edit self, bytes: [u8]) fails Refusal {
 pub fn Restore.finish<allowance>(take self) -> Restored<allowance> fails Refusal {
   claim if (old self).is_refused() { fails }
   claim if succeeds and (old @secret) is some(given) { result.meter.secret == given }
+
+  // A save that has any record gives a meter only under its own secret.
+  claim if succeeds {
+    (old @state) is :filling(filling)
+      and (not filling.has_records or filling.header.secret.matches(result.meter.secret))
+  }
+
+  // A whole save is refused for nothing else.
+  claim if fails and (old @state) is :filling(filling) and (old @decoder).is_finished() {
+    filling.has_records and not filling.header.secret.matches(filling.meter.secret)
+  }
+
   claim terminates
 
   is_whole = @decoder.is_finished()
@@ -105,11 +118,13 @@ fn Restore.read<allowance>(edit self, bytes: [u8]) -> Size fails Refusal {
 // A made-up save can have a right checksum, so this refuses what no meter could have saved.
 fn Filling.add<allowance>(edit self, entry: Entry) fails Refusal {
   claim @meter.secret == old @meter.secret
+  claim if succeeds { @has_records }
 
   if entry.record.month < @header.month or @kept + @left_out == @header.slots() { fail :damaged }
 
   // This comes after the test of its size, so it takes no longer than requests for those articles.
   if entry.record.articles.size <= allowance and has_repeat(entry.record.articles) { fail :damaged }
+  @has_records = proof_only(true)
   outcome: Outcome = if @has_wrong_secret { :one_left_out } else { @meter.restore(entry, @header) }
   match outcome {
     :added => @kept += 1

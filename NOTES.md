@@ -1,8 +1,7 @@
 # Notes
 
 ## Open questions
-1. **What if a restore is given another secret than the save was made with?** The ticket "Let a save leave out the secret" says that the restored meter has the given one. But fingerprints only mean something under their own secret, so rereads would be charged and readers blocked early, against rules 7 and 8. So a save of either kind that has records is refused with `wrong_secret`. The other way to keep those rules is to leave every record out, but then a slip in the key store would quietly reset everyone.
-2. **May `Refusal` have new cases?** That ticket asks for a reason of its own, and also that other programs work without a change. It has two more now, so a program that matches all five old ones with no `else` has to add an arm before it builds.
+None.
 
 ## Rules that must always hold
 1. Nobody is blocked early: I'm refused only after I've opened my whole allowance of different articles this month, whatever other readers do.
@@ -20,6 +19,7 @@
 13. The saves that I already have still restore as they did.
 14. README.md's restart program never replaces a save that the right secret, a later release or another try could have restored.
 15. However that program's runs overlap, I get no more articles than if they had run one after another.
+16. A save that has any record is never restored under another secret.
 
 ## Other rules
 ### Requests
@@ -42,7 +42,7 @@
 
 ### Restoring
 - A restore of either kind of save may be given a secret, which the new meter then has. With none, it takes the save's own, and a save that left that out is refused because the secret is needed.
-- Given another secret than its own, a save is refused, unless it has no records. For a save that left the secret out, that goes by its 64-bit check.
+- Given another secret than its own, a save of either kind is refused, unless it has no records. Fingerprints only mean something under their own secret, and leaving the records out would quietly reset everyone. For a save that left the secret out, that goes by its 64-bit check.
 - The secret is judged last, by `finish`. So a save that's damaged or cut short is refused for that, and never blamed on the secret.
 - With the same slots and allowance, everyone is kept. If no request came between the pieces, every request in the named month or after gets the old meter's answer. Slots are the same if they round up to the same multiple of 8.
 - With other slots, a record is left out for room only if both of its own buckets are full, so one that gives way first tries its other bucket. The order of eviction in the named month decides who gives way. In a tie, it's the record that's looking for a slot.
@@ -50,6 +50,7 @@
 - A reader who's left out starts the month again, as after an eviction.
 - A reader who was evicted and came back during the save may have two records in it for one month. If the first is still in the table when the second is read, the second is skipped, and counts as neither kept nor left out.
 - Bytes that aren't a save, are of an unknown version, are cut short, run on past the end or are damaged are refused with that reason. Once refused, a restore stays refused, and gives no meter.
+- A later release may add reasons for refusing a save, so a program that matches them with no `else` may need another arm before it builds.
 - The checksum only catches accidents. A made-up save with a right checksum is believed, unless it has a number that's out of range, more records than its table had slots, a record from before its month, or one that fits the allowance and lists a fingerprint twice.
 
 ### README.md's restart program

@@ -105,7 +105,7 @@ fn main() {
 | Call | What it does |
 |-|-|
 | `begin_save(month)` | Returns a `Save` of that month's records and all later ones. |
-| `begin_save_without_secret(month)` | Returns the same, but with the secret left out. |
+| `begin_save_without_secret(month)` | Returns the same, but with the secret left out. **The secret can still be worked out:** one such save can be enough if visitors can choose their ids, and two months' saves even if they can't. So it needs the same care as the secret, and a backup that mustn't give the secret away has to be encrypted. |
 | `next_piece(edit save)` | Returns the save's next bytes, which may be empty, or none once it's complete. It fails if the save was begun on a meter with another secret or size. |
 | `Restore<allowance>.new(slots)` | Begins a restore. The slots and the allowance needn't be those that were saved. |
 | `Restore<allowance>.new(slots, secret)` | Begins a restore of either kind of save, into a meter with that secret. |
@@ -129,7 +129,14 @@ A save of either kind takes 36 bytes, and for each record 15 more and 2 an artic
 A slower disk adds to those times. To measure your own, run `stet build bench/restart.stet -o tmp/restart`, then `tmp/restart save tmp/save 10000000 5000000`, and then the same with `restore`.
 
 ### Leaving out the secret
-If the secret mustn't be copied into backups, keep it yourself, and hand it in at the restart. With `secret` from your key store, three calls in the program above become:
+**Leaving the secret out doesn't keep it from whoever reads the save.** The fingerprints and the order of the records come from it by a hash that's fast rather than cryptographic.
+
+- If visitors can choose their ids, as with unsigned cookies, one such save can be enough. At a million slots, a visitor who had opened an article under about 200 ids of their choosing worked out the exact secret in half a second.
+- Even if they can't, two months' saves can be enough. At a million slots or more, that took under a minute.
+
+Whoever has the secret can tell which articles were opened. So such a save needs the same care as the secret, and **a backup that mustn't give the secret away has to be encrypted.**
+
+If you only need the secret not to be written in the save, keep it yourself, and hand it in at the restart. With `secret` from your key store, three calls in the program above become:
 
 ```stet
 var save = free.begin_save_without_secret(month)
@@ -151,7 +158,7 @@ So a program that's changing over needn't know which kind it has, but it has to 
 
 **Such a save still isn't encrypted, and it holds readers' ids and counts.** Whoever reads it can pose as those readers, and see how many articles each has opened in which month. Keep it as private as their cookies.
 
-Nor does it put the secret out of a determined reader's reach. A guess can be tested against the check, so draw all 64 bits at random. And the fingerprints and the order of the records come from the secret by a hash that's fast rather than cryptographic. **From two months' saves of a million slots or more, a review worked out the secret in under a minute** (REVIEWS.md). Whoever has it can tell which articles were opened.
+A guess at the secret can also be tested against the check, so draw all 64 bits at random.
 
 ## Size and speed
 A reader hashes to two buckets of four slots. A slot takes 12 + 2 × allowance bytes: the reader's whole id, a stamp with the month and a count, and a 16-bit fingerprint of each article. A new article is mistaken for a reread, and so is free, about once in 65,536 tries for each article that its reader has paid for.

@@ -22,6 +22,10 @@ pub fn Meter.begin_save<allowance>(self, month: YearMonth) -> Save {
 
 // The same, but the secret is left out, so a restore has to be given it. The save still holds
 // readers' ids and counts, unencrypted.
+//
+// Careful: the secret can be worked out from it. One such save can be enough if visitors can choose
+// their ids, and two months' saves even if they can't. So it needs the same care as the secret, and
+// a backup that mustn't give the secret away has to be encrypted.
 pub fn Meter.begin_save_without_secret<allowance>(self, month: YearMonth) -> Save {
   claim result.header.secret is :left_out(check) and check == save_format.check_of(@secret)
 

@@ -1,8 +1,6 @@
+import ./tests/helpers { allowed, blocked }
+
 const january: Month = 24_325
-
-fn allowed(remaining: Size) -> Decision { Decision { is_allowed: true, remaining } }
-
-const blocked = Decision { is_allowed: false, remaining: 0 }
 
 test "a slot charges each fingerprint once, until the allowance is spent" (slot: Slot) {
   var bucket = Bucket<3>.unused()

@@ -1,22 +1,11 @@
 import bytes
+import ./tests/helpers { allowed, ann, blocked, bob, december, january, open_some }
 
 const clock_reset = YearMonth { year: 1970, month: 1 }
 const november = YearMonth { year: 2026, month: 11 }
-const december = YearMonth { year: 2026, month: 12 }
-const january = YearMonth { year: 2027, month: 1 }
-const ann = Reader(1)
-const bob = Reader(2)
-const blocked = Decision { is_allowed: false, remaining: 0 }
-
-fn allowed(remaining: Size) -> Decision { Decision { is_allowed: true, remaining } }
 
 // With only two buckets, all readers compete for the same eight slots.
 fn tiny() -> Meter<3> { Meter<3>.new(8, 0) }
-
-// Opens the articles from 1 to `count`.
-fn Meter.read<allowance>(edit self, reader: Reader, count: Size, month: YearMonth) {
-  for id in 1..=count { expect @open(reader, Article(u64(id)), month).is_allowed }
-}
 
 test "a reader gets three articles, and can reread them after being blocked" {
   var meter = tiny()
@@ -52,15 +41,18 @@ test "slots are rounded up to whole pairs of buckets" {
 
 test "a new month brings a whole allowance, and last month's articles cost a credit again" {
   var meter = tiny()
-  meter.read(ann, 3, december)
+  open_some(edit meter, ann, 3, december, first: 1)
   expect meter.remaining(ann, january) == 3
   expect meter.open(ann, Article(1), january) == allowed(2)
 }
 
 test "last month's slots are taken before anyone is evicted" {
   var meter = tiny()
-  for id in 0..8 { meter.read(Reader(u64(id)), 3, december) }
-  for id in 10..18 { meter.read(Reader(u64(id)), 1, january) }
+  for id in 0..8 {
+    open_some(edit meter, Reader(u64(id)), 3, december, first: 1)
+  }
+
+  for id in 10..18 { open_some(edit meter, Reader(u64(id)), 1, january, first: 1) }
   expect every id in 10..18 { meter.remaining(Reader(u64(id)), january) == 2 }
 }
 
@@ -68,7 +60,7 @@ test "the reader with the fewest articles gives way, and starts again" {
   var meter = tiny()
   lightest = each(0..8)
   for id in 0..8 {
-    meter.read(Reader(u64(id)), if id == lightest { 2 } else { 3 }, january)
+    open_some(edit meter, Reader(u64(id)), if id == lightest { 2 } else { 3 }, january, first: 1)
   }
 
   expect meter.open(Reader(99), Article(1), january) == allowed(2)
@@ -82,7 +74,7 @@ test "a newcomer wipes one record, when all eight tie or are from another month"
   month =
     each(january, december, YearMonth { year: 2027, month: 2 }, YearMonth { year: 9999, month: 1 })
   var meter = tiny()
-  for id in 0..8 { meter.read(Reader(u64(id)), 1, month) }
+  for id in 0..8 { open_some(edit meter, Reader(u64(id)), 1, month, first: 1) }
   expect meter.open(Reader(99), Article(1), january) == allowed(2)
   left = List.filled_by(8, id => meter.remaining(Reader(u64(id)), month))
   expect left.sorted() == [2, 2, 2, 2, 2, 2, 2, 3]
@@ -92,13 +84,13 @@ test "articles that collide share a credit" {
   var meter = tiny()
   var twin: u64 = 2
   while hashing.fingerprint(0, u64(ann), twin) != hashing.fingerprint(0, u64(ann), 1) { twin += 1 }
-  meter.read(ann, 3, january)
+  open_some(edit meter, ann, 3, january, first: 1)
   expect meter.open(ann, Article(twin), january) == allowed(0)
 }
 
 test "a request that's late across midnight leaves the new month's counts alone" {
   var meter = tiny()
-  meter.read(ann, 2, january)
+  open_some(edit meter, ann, 2, january, first: 1)
   expect meter.open(ann, Article(9), december) == allowed(2)
   expect meter.open(bob, Article(9), december) == allowed(2)
   expect meter.remaining(ann, january) == 1
@@ -106,8 +98,8 @@ test "a request that's late across midnight leaves the new month's counts alone"
 
 test "in full buckets, a late request is a newcomer like any other" {
   var meter = tiny()
-  meter.read(ann, 1, january)
-  for id in 10..17 { meter.read(Reader(u64(id)), 2, january) }
+  open_some(edit meter, ann, 1, january, first: 1)
+  for id in 10..17 { open_some(edit meter, Reader(u64(id)), 2, january, first: 1) }
   expect meter.open(ann, Article(9), december) == allowed(2)
   expect meter.remaining(ann, january) == 3
   expect every id in 10..17 { meter.remaining(Reader(u64(id)), january) == 1 }
@@ -116,32 +108,35 @@ test "in full buckets, a late request is a newcomer like any other" {
 test "a clock that was years ahead blocks nobody, and holds no slots" {
   var meter = tiny()
   for id in 0..8 {
-    meter.read(Reader(u64(id)), 3, YearMonth { year: 9999, month: 12 })
+    open_some(edit meter, Reader(u64(id)), 3, YearMonth { year: 9999, month: 12 }, first: 1)
   }
 
-  for id in 0..8 { meter.read(Reader(u64(id)), 1, january) }
+  for id in 0..8 { open_some(edit meter, Reader(u64(id)), 1, january, first: 1) }
   expect every id in 0..8 { meter.remaining(Reader(u64(id)), january) == 2 }
 }
 
 test "an evicted reader gets a whole allowance again, and loses their free rereads" {
   var meter = tiny()
   expect meter.open(ann, Article(9), january) == allowed(2)
-  for id in 10..18 { meter.read(Reader(u64(id)), 2, january) }
-  meter.read(ann, 3, january)
+  for id in 10..18 { open_some(edit meter, Reader(u64(id)), 2, january, first: 1) }
+  open_some(edit meter, ann, 3, january, first: 1)
   expect meter.open(ann, Article(9), january) == blocked
 }
 
 test "a request from months ago takes a slot that was never used, and not a reader's" {
   var meter = tiny()
-  meter.read(ann, 3, january)
+  open_some(edit meter, ann, 3, january, first: 1)
   expect meter.open(bob, Article(1), each(november, clock_reset)) == allowed(2)
   expect meter.open(ann, Article(1), january) == allowed(0)
 }
 
 test "a request from years ago takes an expired slot, and not a reader's" {
   var meter = tiny()
-  for id in 10..18 { meter.read(Reader(u64(id)), 3, december) }
-  meter.read(ann, 1, january)
+  for id in 10..18 {
+    open_some(edit meter, Reader(u64(id)), 3, december, first: 1)
+  }
+
+  open_some(edit meter, ann, 1, january, first: 1)
   expect meter.open(bob, Article(1), clock_reset) == allowed(2)
   expect meter.remaining(ann, january) == 2
 }
@@ -150,7 +145,7 @@ test "a request from months ago spares the reader with more articles" {
   var meter = tiny()
   lightest = each(0..8)
   for id in 0..8 {
-    meter.read(Reader(u64(id)), if id == lightest { 2 } else { 3 }, january)
+    open_some(edit meter, Reader(u64(id)), if id == lightest { 2 } else { 3 }, january, first: 1)
   }
 
   expect meter.open(Reader(99), Article(1), november) == allowed(2)
@@ -161,7 +156,7 @@ test "a request from months ago spares the reader with more articles" {
 
 test "a request from a later month can take a reader's slot, though others were never used" {
   var meter = tiny()
-  meter.read(ann, 3, january)
+  open_some(edit meter, ann, 3, january, first: 1)
   expect meter.open(bob, Article(1), YearMonth { year: 2027, month: 2 }) == allowed(2)
   expect meter.remaining(ann, january) == 3
 }

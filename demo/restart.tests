@@ -3,7 +3,7 @@
 import system { FakeDisk, FakeEnv, FakeStdout, FsError }
 import server/scenarios { CommandResult, check_all_or_nothing, check_concurrent, run_command }
 import server/scenarios { read_file_bytes, remove_file, set_disk_fault, start_command, write_file }
-import ../tests/saves { Kind, ann_and_bob, saved }
+import ../tests/helpers { Kind, ann_and_bob, saved }
 
 const save_file = "private/meter.save"
 

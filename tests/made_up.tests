@@ -1,7 +1,7 @@
 // Saves that no meter wrote, but whose checksums are right.
 import crc { crc32 }
 import meter { Article, Reader }
-import ./saves { Kind, february, fixed_secret, january, open_some, restored, sample, saved }
+import ./helpers { Kind, february, fixed_secret, january, open_some, restored, sample, saved }
 
 const january_number = 2027 * 12 + 1
 

@@ -3,7 +3,7 @@ import meter { Article, Meter, Reader, Restore }
 import random { Rng }
 import time { YearMonth }
 import ./plain { choices_in }
-import ./saves { allowed, ann, fixed_secret, january, open_some, restored, saved }
+import ./helpers { allowed, ann, fixed_secret, january, open_some, restored, saved }
 
 // Every save here is for January, so these are from before it, next month, and further ahead.
 const months =

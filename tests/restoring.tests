@@ -1,8 +1,8 @@
 // The numbered cases are those of the ticket "Keep the month's counts across a restart".
 import meter { Article, Meter, Reader, Refusal, Restore }
 import random
-import ./saves { allowed, ann, blocked, bob, cy, december, february, fixed_secret, january }
-import ./saves { ann_and_bob, open_some, restored, sample, saved }
+import ./helpers { allowed, ann, blocked, bob, cy, december, february, fixed_secret, january }
+import ./helpers { ann_and_bob, open_some, restored, sample, saved }
 
 test "cases 1 and 7: readers carry on, whether the save is fed whole or a byte at a time" {
   var new = restored<3>(saved(ann_and_bob()), chunk_size: each(4096, 1))

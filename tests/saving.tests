@@ -1,6 +1,6 @@
 import meter { Meter, OtherMeter, Reader }
-import ./saves { ann, bob, cy, december, february, fixed_secret, january }
-import ./saves { Kind, begun, open_some, pieces, sample, saved }
+import ./helpers { ann, bob, cy, december, february, fixed_secret, january }
+import ./helpers { Kind, begun, open_some, pieces, sample, saved }
 
 test "a save has exactly the bytes of the format" {
   var free = Meter<3>.new(1000, fixed_secret)

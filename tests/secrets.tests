@@ -1,8 +1,8 @@
 // The numbered cases are those of the ticket "Let a save leave out the secret".
 import meter { Article, Meter, Reader, Restored }
 import random
-import ./saves { allowed, ann, blocked, bob, december, february, fixed_secret, january }
-import ./saves { Kind, ann_and_bob, from_hex, open_some, pieces, restored, saved }
+import ./helpers { allowed, ann, blocked, bob, december, february, fixed_secret, january }
+import ./helpers { Kind, ann_and_bob, from_hex, open_some, pieces, restored, saved }
 
 // What the release before that ticket wrote for `ann_and_bob`.
 fn ordinary_save() -> List<u8> {

@@ -1,4 +1,4 @@
-// What the tests of saving and restoring share.
+// What the other test files share. It has no tests of its own.
 import codec
 import meter { Article, Decision, Meter, Reader, Restore, Restored, Save }
 import time { YearMonth }
@@ -36,14 +36,15 @@ pub fn from_hex(lines: [Str]) -> List<u8> {
   codec.from_hex(lines.join("").replace(" ", "")) else panic("it's all hex")
 }
 
-// Opens `count` articles, from 101 up.
+// Opens `count` articles with consecutive ids.
 pub fn open_some<allowance>(
   edit free: Meter<allowance>,
   reader: Reader,
   count: Size,
   month: YearMonth = january,
+  first: Size = 101,
 ) {
-  for id in 101..101 + count { expect free.open(reader, Article(u64(id)), month).is_allowed }
+  for id in first..first + count { expect free.open(reader, Article(u64(id)), month).is_allowed }
 }
 
 pub fn ann_and_bob(secret: u64 = fixed_secret) -> Meter<3> {

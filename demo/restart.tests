@@ -26,7 +26,7 @@ test "the counts last from one run to the next" with scenarios {
 }
 
 // A scenario can't choose what a read returns, so this calls `main` on a fake disk.
-test "case 3: it stops after a read error, and the next run carries on"
+test "it stops after any read error, and the next run carries on"
     with Fs, Disk, FileInfo, FileControl = FakeDisk.new(),
       Env = FakeEnv.new(),
       Console = FakeStdout.new() {
@@ -36,7 +36,7 @@ test "case 3: it stops after a read error, and the next run carries on"
 
   Env.arguments = ["d"]
   Console.out.clear()
-  Disk.read_at_yielding.answer_next(:failed(:other))
+  Disk.read_at_yielding.answer_next(:failed(each(FsError.all)))
   expect main() == 1
   expect Console.out.is_empty() and io.read(save_file) == before
 
@@ -153,21 +153,6 @@ test "a save that nothing could restore keeps nobody from reading" (kind: Kind, 
     expect run.stderr.starts_with("beginning empty: ")
     expect run_command("b").stdout == "1 left\n"
   })
-}
-
-test "a save outlasts any reason for failing to read it"
-    with Fs, Disk, FileInfo, FileControl = FakeDisk.new(),
-      Env = FakeEnv.new(),
-      Console = FakeStdout.new() {
-  Env.arguments = ["a", "b", "c"]
-  expect main() == 0
-  before = io.read(save_file)
-
-  Env.arguments = ["d"]
-  Console.out.clear()
-  Disk.read_at_yielding.answer_next(:failed(each(FsError.all)))
-  expect main() == 1
-  expect Console.out.is_empty() and io.read(save_file) == before
 }
 
 test "a crash, a power loss or a disk error leaves the last save or the new one" with scenarios {

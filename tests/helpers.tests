@@ -1,5 +1,4 @@
 // What the other test files share. It has no tests of its own.
-import codec
 import meter { Article, Decision, Meter, Reader, Restore, Restored, Save }
 import time { YearMonth }
 
@@ -15,26 +14,6 @@ pub fn allowed(remaining: Size) -> Decision { Decision { is_allowed: true, remai
 
 // None of the tests' articles collide under this secret.
 pub const fixed_secret: u64 = 0x0123_4567_89ab_cdef
-
-// A save of version 1, which was put together outside Stet from save_format.stet's description.
-// Every later release has to read it, so never change it.
-//
-// In 1,000 slots, Ann opened 101 and 102 in January, Bob 101 to 103, and Cy 101 in February.
-pub fn sample() -> List<u8> {
-  hex = [
-    "4d45544552534156 0100 efcdab8967452301 fa00000000000000 055f0000",
-    "0300 0200000000000000 055f0000 00 a049 d9e1 f570",
-    "0100 0300000000000000 065f0000 00 3f1d",
-    "0200 0100000000000000 055f0000 00 07f1 10ad",
-    "0000 a7e205f0",
-  ]
-
-  from_hex(hex)
-}
-
-pub fn from_hex(lines: [Str]) -> List<u8> {
-  codec.from_hex(lines.join("").replace(" ", "")) else panic("it's all hex")
-}
 
 // Opens `count` articles with consecutive ids.
 pub fn open_some<allowance>(

@@ -1,7 +1,8 @@
 // Saves that no meter wrote, but whose checksums are right.
 import crc { crc32 }
 import meter { Article, Reader }
-import ./helpers { Kind, february, fixed_secret, january, open_some, restored, sample, saved }
+import ./helpers { Kind, february, fixed_secret, january, open_some, restored, saved }
+import ./samples { sample }
 
 const january_number = 2027 * 12 + 1
 

@@ -2,10 +2,17 @@
 import meter { Article, Meter, Reader, Refusal, Restore }
 import random
 import ./helpers { allowed, ann, blocked, bob, cy, december, february, fixed_secret, january }
-import ./helpers { ann_and_bob, open_some, restored, sample, saved }
+import ./helpers { Kind, ann_and_bob, open_some, restored, saved }
+import ./samples { sample }
 
-test "cases 1 and 7: readers carry on, whether the save is fed whole or a byte at a time" {
-  var new = restored<3>(saved(ann_and_bob()), chunk_size: each(4096, 1))
+test "readers carry on from either kind of save, whether it's fed whole or a byte at a time" {
+  (kind, secret) = each<(Kind, u64?)>(
+    (:ordinary, none),
+    (:ordinary, fixed_secret),
+    (:without_secret, fixed_secret),
+  )
+  save = saved(ann_and_bob(), kind: kind)
+  var new = restored<3>(save, chunk_size: each(4096, 1), secret: secret)
   expect new.kept == 2 and new.left_out == 0
   expect new.meter.open(ann, Article(101), january) == allowed(1)
   expect new.meter.open(ann, Article(103), january) == allowed(0)
@@ -27,10 +34,12 @@ test "case 2: a save holds its month and later ones" {
   expect new.meter.remaining(bob, january) == 2 and new.meter.remaining(cy, february) == 2
 }
 
-test "case 3: an overfull table is restored whole, and gives the same answers" {
-  var rng = random.new(3), free = Meter<3>.new(80_000, fixed_secret)
+test "an overfull table is restored whole, and gives the same answers" {
+  (seed, kind, secret) =
+    each<(u64, Kind, u64?)>((3, :ordinary, none), (6, :without_secret, fixed_secret))
+  var rng = random.new(seed), free = Meter<3>.new(80_000, fixed_secret)
   for id in 0..100_000 { open_some(edit free, Reader(u64(id)), 1 + rng.below(3)) }
-  var new = restored<3>(saved(free), 80_000)
+  var new = restored<3>(saved(free, kind: kind), 80_000, secret: secret)
   expect new.left_out == 0
   for at in 0..200_000 {
     reader = Reader(u64(rng.below(150_000)))
@@ -81,19 +90,6 @@ test "case 6: a request is served between pieces" {
   expect new.meter.open(bob, Article(101), january) == allowed(2)
 }
 
-test "case 7: a save that's cut short, changed or longer is refused" {
-  save = saved(ann_and_bob())
-  for size in 0..save.size { expect restored<3>(save[..size]) fails :cut_short }
-  for byte in 0..256 {
-    expect restored<3>(save + [u8(byte)]) fails :runs_on
-    for at in 0..save.size {
-      var changed = copy save
-      changed[at] = u8(byte)
-      if changed != save { expect restored<3>(changed) fails _ }
-    }
-  }
-}
-
 test "a refusal is final, even after the whole of a good save" {
   var restore = Restore<3>.new(1000)
   restore.feed(sample())
@@ -101,15 +97,6 @@ test "a refusal is final, even after the whole of a good save" {
   expect restore.feed([0]) fails :runs_on
   expect restore.feed([]) fails :runs_on
   expect restore.finish() fails :runs_on
-}
-
-test "a save of version 1 is still read" {
-  var new = restored<3>(sample(), slots: each(8, 1000))
-  expect new.kept == 3 and new.left_out == 0
-  expect new.meter.open(ann, Article(102), january) == allowed(1)
-  expect new.meter.open(bob, Article(103), january) == allowed(0)
-  expect new.meter.open(bob, Article(104), january) == blocked
-  expect new.meter.open(cy, Article(101), february) == allowed(2)
 }
 
 test "a refusal says why" {

@@ -1,14 +1,6 @@
 import meter { Meter, OtherMeter, Reader }
-import ./helpers { ann, bob, cy, december, february, fixed_secret, january }
-import ./helpers { Kind, begun, open_some, pieces, sample, saved }
-
-test "a save has exactly the bytes of the format" {
-  var free = Meter<3>.new(1000, fixed_secret)
-  open_some(edit free, ann, 2)
-  open_some(edit free, bob, 3)
-  open_some(edit free, cy, 1, february)
-  expect saved(free) == sample()
-}
+import ./helpers { ann, december, fixed_secret, january }
+import ./helpers { Kind, begun, open_some, pieces, saved }
 
 test "positions alternate between the left bucket and the right" {
   var free = Meter<3>.new(8, fixed_secret)

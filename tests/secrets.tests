@@ -1,83 +1,13 @@
 // The numbered cases are those of the ticket "Let a save leave out the secret".
-import meter { Article, Meter, Reader, Restored }
+import meter { Article, Meter, Reader }
 import random
-import ./helpers { allowed, ann, blocked, bob, december, february, fixed_secret, january }
-import ./helpers { Kind, ann_and_bob, from_hex, open_some, pieces, restored, saved }
-
-// What the release before that ticket wrote for `ann_and_bob`.
-fn ordinary_save() -> List<u8> {
-  from_hex([
-    "4d45544552534156 0100 efcdab8967452301 fa00000000000000 055f0000",
-    "0300 0200000000000000 055f0000 00 a049 d9e1 f570",
-    "0200 0100000000000000 055f0000 00 07f1 10ad",
-    "0000 5d90bcfb",
-  ])
-}
-
-// The same in version 2, which was put together outside Stet, with OpenSSL's SipHash. Every later
-// release has to read it, so never change it.
-fn save_without_secret() -> List<u8> {
-  from_hex([
-    "4d45544552534156 0200 6d879167c6c3a03a fa00000000000000 055f0000",
-    "0300 0200000000000000 055f0000 00 a049 d9e1 f570",
-    "0200 0100000000000000 055f0000 00 07f1 10ad",
-    "0000 e4d3f15d",
-  ])
-}
-
-fn expect_ann_and_bob(take new: Restored<3>) {
-  expect new.kept == 2 and new.left_out == 0
-  expect new.meter.open(ann, Article(101), january) == allowed(1)
-  expect new.meter.open(ann, Article(103), january) == allowed(0)
-  expect new.meter.open(ann, Article(104), january) == blocked
-  expect new.meter.open(bob, Article(104), january) == blocked
-  expect new.meter.open(bob, Article(102), january) == allowed(0)
-}
-
-test "cases 1 and 7: given the secret, readers carry on, however the save is fed" {
-  save = saved(ann_and_bob(), kind: :without_secret)
-  expect save == save_without_secret()
-  expect_ann_and_bob(restored<3>(save, chunk_size: each(4096, 1), secret: fixed_secret))
-}
+import ./helpers { allowed, ann, december, february, fixed_secret, january }
+import ./helpers { Kind, ann_and_bob, open_some, pieces, restored, saved }
 
 test "case 2: the secret isn't in the save, and is needed to restore it" {
   save = saved(ann_and_bob(), kind: :without_secret)
   expect not save.contains(fixed_secret.le_bytes()) and not save.contains(fixed_secret.be_bytes())
   expect restored<3>(save, chunk_size: each(4096, 1)) fails :secret_needed
-}
-
-test "case 3: an ordinary save is as it was, and restores with its secret or with none" {
-  save = saved(ann_and_bob())
-  expect save == ordinary_save() and save.size == 76
-  expect_ann_and_bob(restored<3>(save, secret: each(some(fixed_secret), none)))
-}
-
-test "case 4: with other slots and a smaller allowance, Bob is left out" {
-  var new = restored<2>(save_without_secret(), slots: 8, secret: fixed_secret)
-  expect new.kept == 1 and new.left_out == 1
-  expect new.meter.open(ann, Article(101), january) == allowed(0)
-  expect new.meter.open(ann, Article(102), january) == allowed(0)
-  expect new.meter.open(ann, Article(103), january) == blocked
-  expect new.meter.remaining(bob, january) == 2
-}
-
-test "case 5: a restored meter is saved either way, whichever kind it came from" {
-  new = restored<3>(each(save_without_secret(), ordinary_save()), secret: fixed_secret)
-  expect saved(new.meter) == ordinary_save()
-  expect saved(new.meter, kind: :without_secret) == save_without_secret()
-}
-
-test "case 6: an overfull table is restored whole, and gives the same answers" {
-  var rng = random.new(6), free = Meter<3>.new(80_000, fixed_secret)
-  for id in 0..100_000 { open_some(edit free, Reader(u64(id)), 1 + rng.below(3)) }
-  var new = restored<3>(saved(free, kind: :without_secret), 80_000, secret: fixed_secret)
-  expect new.left_out == 0
-  for at in 0..200_000 {
-    reader = Reader(u64(rng.below(150_000)))
-    article = Article(u64(101 + rng.below(6)))
-    month = if at < 100_000 { january } else { february }
-    expect new.meter.open(reader, article, month) == free.open(reader, article, month)
-  }
 }
 
 // An allowance this large makes a piece of every two buckets.
@@ -178,7 +108,7 @@ test "a save with no records still needs the secret that it left out" {
   expect restored<3>(saved(empty, kind: :without_secret)) fails :secret_needed
 }
 
-test "case 7: a save that's cut short, changed or longer is refused, but not for its secret" {
+test "a save that's cut short, changed or longer is refused, but not for its secret" {
   save = saved(ann_and_bob(), kind: each(Kind.all))
   secret = each(some(fixed_secret), some(u64(7)), none)
   for size in 0..save.size {

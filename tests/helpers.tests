@@ -1,5 +1,6 @@
 // What the other test files share. It has no tests of its own.
 import meter { Article, Decision, Meter, Reader, Restore, Restored, Save }
+import random { Rng }
 import time { YearMonth }
 
 pub const december = YearMonth { year: 2026, month: 12 }
@@ -70,3 +71,34 @@ pub fn restored<allowance>(
   for chunk in save.chunks(chunk_size) { restore.feed(chunk) }
   restore.finish()
 }
+
+// Saves are for January, so these are the month before it, itself, the next, and two further ahead.
+pub const months =
+  List.filled_by(5, n => YearMonth { year: 2026 + (11 + n) / 12, month: 1 + (11 + n) % 12 })
+
+// Whose record, and for which month.
+pub data Key { reader: Reader, month: YearMonth }
+
+pub fn all_keys(readers: Size) -> List<Key> {
+  months.flat_map(month => List.filled_by(readers, id => Key { reader: Reader(u64(id)), month }))
+}
+
+pub fn count_of<allowance>(free: Meter<allowance>, key: Key) -> Int {
+  allowance - free.remaining(key.reader, key.month)
+}
+
+// Readers open their articles in order, so a record of n articles has those from 101 to 100 + n.
+pub fn serve(edit free: Meter<5>, edit rng: Rng, readers: Size, requests: Size) {
+  for _ in 0..requests {
+    month = if rng.chance(0.3) { months[rng.below(months.size)] } else { january }
+    open_some(edit free, Reader(u64(rng.below(readers))), 1 + rng.below(5), month)
+  }
+}
+
+pub fn expect_free_rereads<allowance>(edit free: Meter<allowance>, key: Key, count: Int) {
+  for id in 101..101 + count {
+    expect free.open(key.reader, Article(u64(id)), key.month) == allowed(allowance - count)
+  }
+}
+
+pub type FewSlots = Int where 1 <= it <= 48

@@ -2,8 +2,8 @@
 // their bytes.
 import codec
 import meter { Article, Meter }
-import ./helpers { allowed, ann, blocked, bob, cy, february, fixed_secret, january }
-import ./helpers { ann_and_bob, open_some, restored, saved }
+import ./helpers { allowed, ann, ann_and_bob, blocked, bob, cy, february, fixed_secret, january }
+import ./helpers { open_some, restored, saved }
 
 fn from_hex(lines: [Str]) -> List<u8> {
   codec.from_hex(lines.join("").replace(" ", "")) else panic("it's all hex")

@@ -1,6 +1,6 @@
+// What a save holds, and how it comes in pieces.
 import meter { Meter, OtherMeter, Reader }
-import ./helpers { ann, december, fixed_secret, january }
-import ./helpers { Kind, begun, open_some, pieces, saved }
+import ./helpers { Kind, ann, begun, december, fixed_secret, january, open_some, pieces, saved }
 
 test "positions alternate between the left bucket and the right" {
   var free = Meter<3>.new(8, fixed_secret)

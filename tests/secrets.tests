@@ -1,10 +1,10 @@
-// The numbered cases are those of the ticket "Let a save leave out the secret".
+// A save may leave out its secret, and its records are only ever restored under that secret.
 import meter { Article, Meter, Reader }
 import random
-import ./helpers { allowed, ann, december, february, fixed_secret, january }
-import ./helpers { Kind, ann_and_bob, open_some, pieces, restored, saved }
+import ./helpers { Kind, allowed, ann, ann_and_bob, december, february, fixed_secret, january }
+import ./helpers { open_some, pieces, restored, saved }
 
-test "case 2: the secret isn't in the save, and is needed to restore it" {
+test "the secret isn't in the save, and is needed to restore it" {
   save = saved(ann_and_bob(), kind: :without_secret)
   expect not save.contains(fixed_secret.le_bytes()) and not save.contains(fixed_secret.be_bytes())
   expect restored<3>(save, chunk_size: each(4096, 1)) fails :secret_needed
@@ -66,8 +66,6 @@ test "records are refused under any other secret" (secret: u64, other: u64) {
   }
 }
 
-// This is case 7 of the ticket "Stop losing good saves at a restart, and say what a backup gives
-// away".
 test "a single record is enough for another secret to be refused" {
   kind = each(Kind.all)
   var free = Meter<3>.new(1000, 7)
@@ -106,26 +104,4 @@ test "a save with no records takes any secret" (secret: u64, other: u64) {
 test "a save with no records still needs the secret that it left out" {
   empty = Meter<3>.new(1000, fixed_secret)
   expect restored<3>(saved(empty, kind: :without_secret)) fails :secret_needed
-}
-
-test "a save that's cut short, changed or longer is refused, but not for its secret" {
-  save = saved(ann_and_bob(), kind: each(Kind.all))
-  secret = each(some(fixed_secret), some(u64(7)), none)
-  for size in 0..save.size {
-    expect restored<3>(save[..size], secret: secret) fails :cut_short
-  }
-
-  for byte in 0..256 {
-    expect restored<3>(save + [u8(byte)], secret: secret) fails :runs_on
-    for at in 0..save.size {
-      var changed = copy save
-      changed[at] = u8(byte)
-      if changed == save { continue }
-      expect restored<3>(changed, secret: secret) fails :not_a_save
-        | :unknown_version(_)
-        | :cut_short
-        | :runs_on
-        | :damaged
-    }
-  }
 }

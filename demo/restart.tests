@@ -1,5 +1,4 @@
-// The numbered cases are those of the ticket "Stop losing good saves at a restart, and say what a
-// backup gives away". Those that need a secret to be given are in test/readme.sh.
+// Tries README.md's restart program. What needs a secret to be given is in test/restart_program.sh.
 import system { FakeDisk, FakeEnv, FakeStdout, FsError }
 import server/scenarios { CommandResult, check_all_or_nothing, check_concurrent, run_command }
 import server/scenarios { read_file_bytes, remove_file, set_disk_fault, start_command, write_file }
@@ -44,7 +43,7 @@ test "it stops after any read error, and the next run carries on"
   expect Console.out == "subscribe\n".bytes
 }
 
-test "case 4: it stops at an unknown version, until the save is removed" with scenarios {
+test "it stops at an unknown version, until the save is removed" with scenarios {
   scenarios.run(main, autostart: false, () => {
     _ = run_command("a b c")
     var save = last_save()
@@ -59,7 +58,24 @@ test "case 4: it stops at an unknown version, until the save is removed" with sc
   })
 }
 
-test "case 5: it begins empty if the save is cut short" with scenarios {
+test "a save that's whole is kept, unless it was restored" (
+  version: u16,
+  secret: u64,
+  later_format: List<u8>,
+) with scenarios {
+  scenarios.run(main, autostart: false, () => {
+    write_file(save_file, saved(ann_and_bob(secret), kind: :without_secret))
+    expect_stop("d", "the secret is needed, since the save leaves it out")
+
+    // A later release may put anything after its version.
+    if version is not 1 | 2 {
+      write_file(save_file, concat(["METERSAV", version.le_bytes(), later_format]))
+      expect_stop("d", "the save is of version {version}, which this release can't read")
+    }
+  })
+}
+
+test "it begins empty if the save is cut short" with scenarios {
   scenarios.run(main, autostart: false, () => {
     _ = run_command("soup snow")
     write_file(save_file, "METERSAV")
@@ -69,7 +85,31 @@ test "case 5: it begins empty if the save is cut short" with scenarios {
   })
 }
 
-test "case 6: eight runs at once share one allowance, and one that's killed keeps nobody waiting"
+// What can leave a save beyond repair. A change to its version is tested above.
+type Offset = Int where 0 <= it < 76
+type OutsideVersion = Offset where it is not 8 | 9
+type Bit = Int where 0 <= it < 8
+type Damage = cut(Offset) | added(u8) | flipped(OutsideVersion, Bit)
+
+test "a save that nothing could restore keeps nobody from reading" (kind: Kind, damage: Damage)
+    with scenarios {
+  var save = saved(ann_and_bob(), kind: kind)
+  match damage {
+    :cut(size) => save.truncate(size)
+    :added(byte) => save.push(byte)
+    :flipped(at, bit) => save[at] ^= u8(1) << bit
+  }
+
+  scenarios.run(main, autostart: false, () => {
+    write_file(save_file, save)
+    run = run_command("a")
+    expect run.exit_code == 0 and run.stdout == "2 left\n"
+    expect run.stderr.starts_with("beginning empty: ")
+    expect run_command("b").stdout == "1 left\n"
+  })
+}
+
+test "eight runs at once share one allowance, and one that's killed keeps nobody waiting"
     with scenarios {
   scenarios.run(main, autostart: false, () => {
     expect run_command("a").stdout == "2 left\n"
@@ -111,47 +151,6 @@ test "a run waits however long the one before it takes" with scenarios {
     second = start_command("d")
     expect first.wait_for_exit(24h) == 0 and second.wait_for_exit(24h) == 0
     expect [first.stdout(), second.stdout()].sorted() == ["0 left\n", "subscribe\n"]
-  })
-}
-
-test "a save that's whole is kept, unless it was restored" (
-  version: u16,
-  secret: u64,
-  later_format: List<u8>,
-) with scenarios {
-  scenarios.run(main, autostart: false, () => {
-    write_file(save_file, saved(ann_and_bob(secret), kind: :without_secret))
-    expect_stop("d", "the secret is needed, since the save leaves it out")
-
-    // A later release may put anything after its version.
-    if version is not 1 | 2 {
-      write_file(save_file, concat(["METERSAV", version.le_bytes(), later_format]))
-      expect_stop("d", "the save is of version {version}, which this release can't read")
-    }
-  })
-}
-
-// What can leave a save beyond repair. A change to its version is left to the test above.
-type Offset = Int where 0 <= it < 76
-type OutsideVersion = Offset where it is not 8 | 9
-type Bit = Int where 0 <= it < 8
-type Damage = cut(Offset) | added(u8) | flipped(OutsideVersion, Bit)
-
-test "a save that nothing could restore keeps nobody from reading" (kind: Kind, damage: Damage)
-    with scenarios {
-  var save = saved(ann_and_bob(), kind: kind)
-  match damage {
-    :cut(size) => save.truncate(size)
-    :added(byte) => save.push(byte)
-    :flipped(at, bit) => save[at] ^= u8(1) << bit
-  }
-
-  scenarios.run(main, autostart: false, () => {
-    write_file(save_file, save)
-    run = run_command("a")
-    expect run.exit_code == 0 and run.stdout == "2 left\n"
-    expect run.stderr.starts_with("beginning empty: ")
-    expect run_command("b").stdout == "1 left\n"
   })
 }
 

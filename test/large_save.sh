@@ -3,17 +3,17 @@
 # It does so for both kinds of save. Each line ends with a digest of every reader's credits.
 set -e
 mkdir -p tmp
-stet build bench/restart.stet -o tmp/restart
-trap 'rm -f tmp/restart.save' EXIT
+stet build bench/restart.stet -o tmp/large_save
+trap 'rm -f tmp/large_save.save' EXIT
 for readers in 10 5000000; do
-  tmp/restart save tmp/restart.save 10000000 $readers
-  tmp/restart restore tmp/restart.save 10000000 $readers
-done > tmp/restart.txt
-tmp/restart restore tmp/restart.save 20000000 5000000 >> tmp/restart.txt
+  tmp/large_save save tmp/large_save.save 10000000 $readers
+  tmp/large_save restore tmp/large_save.save 10000000 $readers
+done > tmp/large_save.txt
+tmp/large_save restore tmp/large_save.save 20000000 5000000 >> tmp/large_save.txt
 for job in restore-with-secret save-without-secret restore-with-secret; do
-  tmp/restart $job tmp/restart.save 10000000 5000000
-done >> tmp/restart.txt
-diff - tmp/restart.txt <<END
+  tmp/large_save $job tmp/large_save.save 10000000 5000000
+done >> tmp/large_save.txt
+diff - tmp/large_save.txt <<END
 saved 246 bytes, 0000629092d56940
 kept 10 and left out 0, 0000629092d56940
 saved 104999402 bytes, 0f94677246a25a41

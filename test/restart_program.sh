@@ -16,8 +16,7 @@ out/main soup
 out/main soup 2> logged.txt
 grep -q 'kept 1 records' logged.txt
 
-# The rest tries it with README.md's changes for leaving out the secret. The numbered cases are
-# those of the ticket "Stop losing good saves at a restart, and say what a backup gives away".
+# The rest tries it with README.md's changes for leaving out the secret.
 cp out/main unchanged
 cp src/main.stet unchanged.txt
 change() { grep -x "$1" "$package/README.md"; }
@@ -52,20 +51,20 @@ expect_stop() {
   cmp before.save private/meter.save
 }
 
-# Case 1: neither a wrong secret nor a missing one costs the counts.
+# Neither a wrong secret nor a missing one costs the counts.
 rm -r private
 expect_answers '2 left\n1 left\n0 left\nsubscribe\n' ./with_7 a b c d
 expect_stop 'the save was made with another secret' ./with_8 d
 expect_stop 'the secret is needed, since the save leaves it out' ./unchanged d
 expect_answers 'subscribe\n0 left\n' ./with_7 d a
 
-# Case 2: nor does changing over with a secret that isn't the meter's.
+# Nor does changing over with a secret that isn't the meter's.
 rm -r private
 expect_answers '2 left\n1 left\n0 left\n' ./unchanged a b c
 expect_stop 'the save was made with another secret' ./with_8 d
 expect_answers 'subscribe\n' ./unchanged d
 
-# Case 6: eight runs at once share one allowance.
+# Eight runs at once share one allowance.
 rm -r private
 expect_answers '2 left\n' ./unchanged a
 runs=

@@ -1,7 +1,8 @@
 // Tries README.md's restart program. What needs a secret to be given is in test/restart_program.sh.
 import system { FakeDisk, FakeEnv, FakeStdout, FsError }
-import server/scenarios { CommandResult, check_all_or_nothing, check_concurrent, run_command }
-import server/scenarios { read_file_bytes, remove_file, set_disk_fault, start_command, write_file }
+import server/scenarios { CommandResult, check_all_or_nothing, check_concurrent, move_clock }
+import server/scenarios { read_file_bytes, remove_file, run_command, set_disk_fault }
+import server/scenarios { start_command, write_file }
 import ../tests/helpers { Kind, ann_and_bob, saved }
 
 const save_file = "private/meter.save"
@@ -21,6 +22,21 @@ test "the counts last from one run to the next" with scenarios {
       stdout: "1 left\n0 left\nsubscribe\n",
       stderr: "kept 1 records, and left out 0\n",
     }
+  })
+}
+
+test "a new month brings a whole allowance, and its save drops the last month's record"
+    with scenarios {
+  scenarios.run(main, autostart: false, () => {
+    move_clock((time.parse("2026-12-15T12:00:00Z") else panic("it's a real time")) - Clock.now())
+    expect run_command("a b c").stdout == "2 left\n1 left\n0 left\n"
+    expect last_save().load_le32(26) == 2026 * 12 + 12
+
+    move_clock(31 * 24h)
+    expect run_command("a")
+      == CommandResult { stdout: "2 left\n", stderr: "kept 1 records, and left out 0\n" }
+    expect last_save().size == 53
+    expect run_command("d").stdout == "1 left\n"
   })
 }
 

@@ -64,6 +64,15 @@ expect_answers '2 left\n1 left\n0 left\n' ./unchanged a b c
 expect_stop 'the save was made with another secret' ./with_8 d
 expect_answers 'subscribe\n' ./unchanged d
 
+# A run that can't take the lock stops, and costs no counts either.
+rm -r private
+expect_answers '2 left\n1 left\n0 left\n' ./unchanged a b c
+rm private/meter.lock
+ln -s meter.lock private/meter.lock
+expect_stop '"private/meter.lock": the path or the operation is invalid' ./unchanged d
+rm private/meter.lock
+expect_answers 'subscribe\n' ./unchanged d
+
 # Eight runs at once share one allowance.
 rm -r private
 expect_answers '2 left\n' ./unchanged a

@@ -1,7 +1,7 @@
 // Saves that no meter wrote, but whose checksums are right.
 import crc { crc32 }
-import meter { Article, Reader }
-import ./helpers { Kind, february, fixed_secret, january, open_some, restored, saved }
+import meter { Article, Meter, Reader }
+import ./helpers { Kind, ann, february, fixed_secret, january, open_some, restored, saved }
 import ./samples { sample }
 
 const january_number = 2027 * 12 + 1
@@ -50,6 +50,13 @@ test "more records than the table had slots are refused" {
   expect restored<3>(forge(2, entries)) fails :damaged
 }
 
+test "under another secret, every record counts against the table's slots, even a reader's second" {
+  entries = List.filled(9, in_january(1, [10]))
+  expect restored<3>(forge(2, entries), secret: 7).kept == 1
+  expect restored<3>(forge(2, entries[..8]), secret: 8) fails :wrong_secret
+  expect restored<3>(forge(2, entries), secret: 8) fails :damaged
+}
+
 test "records that name one slot don't overwrite each other" {
   new = restored<3>(forge(2, [in_january(1, [10]), in_january(2, [10, 20])]), slots: 8)
   expect new.kept == 2 and new.left_out == 0
@@ -88,6 +95,24 @@ test "a made-up record is refused in either kind of save, whatever secret is giv
   (at, number) = each((40, u16(january_number - 1)), (47, body.load_le16(45)))
   body.store_le16(at, number)
   expect restored<3>(sealed(body), secret: each(fixed_secret, 7)) fails :damaged
+}
+
+test "a made-up record is damage under any secret, and goes unnoticed if there's no secret at all" {
+  var free = Meter<3>.new(1000, 7)
+  open_some(edit free, ann, 2)
+  kind = each(Kind.all)
+  whole = saved(free, kind: kind)
+  expect whole.size == 55
+
+  // The second fingerprint is made the first.
+  var body = copy whole[..whole.size - 4]
+  body.store_le16(47, body.load_le16(45))
+  save = sealed(body)
+  expect restored<3>(save, secret: each(u64(7), 8)) fails :damaged
+  match kind {
+    :ordinary => expect restored<3>(save) fails :damaged
+    :without_secret => expect restored<3>(save) fails :secret_needed
+  }
 }
 
 test "any byte of a save can be made up" {

@@ -2,8 +2,8 @@
 import meter { Article, Meter, Reader }
 import random
 import time { YearMonth }
-import ./helpers { FewSlots, all_keys, allowed, ann, bob, count_of, cy, expect_free_rereads }
-import ./helpers { fixed_secret, january, open_some, restored, saved, serve }
+import ./helpers { FewSlots, all_keys, allowed, ann, blocked, bob, count_of, cy }
+import ./helpers { expect_free_rereads, fixed_secret, january, open_some, restored, saved, serve }
 import ./plain { choices_in }
 
 test "in fewer slots, those with the fewest articles are left out" (secret: u64) {
@@ -29,6 +29,21 @@ test "with another allowance, a record is kept whole or left out whole" {
   expect fewer.kept == 2 and fewer.left_out == 1
   expect [ann, bob, cy].map(reader => fewer.meter.remaining(reader, january)) == [1, 0, 3]
   expect fewer.meter.open(bob, Article(each(101, 102, 103)), january) == allowed(0)
+}
+
+test "a reader who was blocked gets the extra credits of a larger allowance" {
+  var free = Meter<3>.new(1000, 7)
+  open_some(edit free, ann, 3)
+  expect free.open(ann, Article(104), january) == blocked
+  save = saved(free)
+  expect save.size == 57
+
+  var new = restored<5>(save)
+  expect new.kept == 1 and new.left_out == 0 and new.meter.remaining(ann, january) == 2
+  expect new.meter.open(ann, Article(104), january) == allowed(1)
+  expect new.meter.open(ann, Article(101), january) == allowed(1)
+  expect new.meter.open(ann, Article(105), january) == allowed(0)
+  expect new.meter.open(ann, Article(106), january) == blocked
 }
 
 // Less gives way first: records from after next month, oldest first, and then by their articles.

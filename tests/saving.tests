@@ -1,6 +1,7 @@
 // What a save holds, and how it comes in pieces.
 import meter { Meter, OtherMeter, Reader }
-import ./helpers { Kind, ann, begun, december, fixed_secret, january, open_some, pieces, saved }
+import ./helpers { Kind, ann, begun, december, february, fixed_secret, january, open_some, pieces }
+import ./helpers { saved }
 
 test "positions alternate between the left bucket and the right" {
   var free = Meter<3>.new(8, fixed_secret)
@@ -20,6 +21,20 @@ test "a save's size follows its records, and not the slots" {
   var free = Meter<5>.new(each(1000, 1_000_000), fixed_secret)
   for id in 0..10 { open_some(edit free, Reader(u64(id)), 5) }
   expect saved(free).size == 36 + 10 * 25
+}
+
+test "asking what remains and prefetching leave no trace in a save, even of a full table" {
+  var free = Meter<3>.new(8, 7)
+  for id in 1..=8 { open_some(edit free, Reader(u64(id)), 1) }
+  before = saved(free)
+  expect before.size == 172
+  for id in 100..200 {
+    reader = Reader(u64(id))
+    expect free.remaining(reader, january) == 3 and free.remaining(reader, february) == 3
+    free.prefetch(reader)
+  }
+
+  expect saved(free) == before
 }
 
 test "a piece covers a small part of the table, whatever the allowance" {
@@ -44,4 +59,18 @@ test "a save can't be continued on another meter" {
   _ = free.next_piece(edit save)
   (slots, secret) = each((8, fixed_secret), (20_000, fixed_secret), (10_000, u64(7)))
   expect Meter<3>.new(slots, secret).next_piece(edit save) fails OtherMeter {}
+}
+
+test "a save that another meter refused can still be finished on its own" {
+  var free = Meter<3>.new(10_000, 7)
+  for id in 1..=100 { open_some(edit free, Reader(u64(id)), 1) }
+  var save = free.begin_save(january)
+  var bytes = free.next_piece(edit save) else panic("every save has a piece")
+
+  var message = ""
+  _ = Meter<3>.new(10_000, 8).next_piece(edit save) catch reason { message = "{reason}" }
+  expect message == "the save was begun on another meter"
+
+  while free.next_piece(edit save) is some(piece) { bytes.extend(piece) }
+  expect bytes.size == 1736 and bytes == saved(free)
 }

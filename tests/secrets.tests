@@ -81,6 +81,15 @@ test "a single record is enough for another secret to be refused" {
   expect new.meter.open(ann, Article(101), january) == allowed(2)
 }
 
+test "a record that's too long for the new allowance is enough for another secret to be refused" {
+  var free = Meter<5>.new(1000, 7)
+  open_some(edit free, ann, 4)
+  save = saved(free, kind: each(Kind.all))
+  expect restored<3>(save, secret: 8) fails :wrong_secret
+  new = restored<3>(save, secret: 7)
+  expect new.kept == 0 and new.left_out == 1 and new.meter.remaining(ann, january) == 3
+}
+
 // Some of these records are next month's, and some wouldn't be kept under their own secret either,
 // for want of room or because they have more articles than the new allowance.
 test "any number of any records is refused under another secret" (seed: u64, secret: u64) {

@@ -13,7 +13,7 @@ pub module
 
 must not panic
 
-part saving, restoring
+part saving, restoring, placing
 
 import crc { crc32 }
 import time { YearMonth }

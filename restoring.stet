@@ -13,25 +13,34 @@ pub unique type Restore<allowance> {
   secret: u64?,
   decoder: Decoder,
   state: State<allowance>,
+  // Whether a record has followed the header, so that no claim has to trust the code's own counts.
+  has_records: ProofOnly<Bool> = proof_only(false),
 } where slots >= 1 and 1 <= allowance <= max_allowance
-  claim if @secret is some(given) and @state is :filling(filling) { filling.meter.secret == given }
+  claim if @secret is some(given) { @state.secret() is none or @state.secret() == given }
+  claim if @state is :wrong_secret(counting) { @has_records == (counting.records > 0) }
 
+// The save's header and the secret that was given decide between `filling`, `wrong_secret` and
+// `lacking_secret`. `finish` says what becomes of each.
 type State<allowance> =
   | awaiting_header
-  | lacking_secret
   | filling(Filling<allowance>)
+  | wrong_secret(Counting<allowance>)
+  | lacking_secret
   | refused(Refusal)
 
+// Under the save's own secret, its records go into the meter.
 type Filling<allowance> {
   header: Header,
   meter: Meter<allowance>,
-  has_wrong_secret: Bool,
   kept: Int = 0,
   left_out: Int = 0,
-  has_records: ProofOnly<Bool> = proof_only(false),  // Whether the save has had any so far.
 } where 0 <= kept and 0 <= left_out and kept <= header.slots() - left_out
-  claim @has_wrong_secret == not @header.secret.matches(@meter.secret)
-  claim if @has_wrong_secret { @kept == 0 and @has_records == (@left_out > 0) }
+  claim @header.secret.matches(@meter.secret)
+
+// Under any other secret they mean nothing, so they're only counted, and the meter stays empty.
+type Counting<allowance> { header: Header, meter: Meter<allowance>, records: Int = 0 }
+  where 0 <= records <= header.slots()
+  claim not @header.secret.matches(@meter.secret)
 
 // Begins a restore into a meter of this many slots, which is allocated once the save's header has
 // been read. The slots and the allowance needn't be those that were saved.
@@ -69,13 +78,13 @@ pub fn Restore.finish<allowance>(take self) -> Restored<allowance> fails Refusal
 
   // A save that has any record gives a meter only under its own secret.
   claim if succeeds {
-    (old @state) is :filling(filling)
-      and (not filling.has_records or filling.header.secret.matches(result.meter.secret))
+    (old @state).header() is some(header)
+      and (not old @has_records or header.secret.matches(result.meter.secret))
   }
 
-  // A whole save is refused for nothing else.
-  claim if fails and (old @state) is :filling(filling) and (old @decoder).is_finished() {
-    filling.has_records and not filling.header.secret.matches(filling.meter.secret)
+  // A whole save is refused for nothing else, if there was a secret to make its meter with.
+  claim if fails and (old @decoder).is_finished() and (old @state).secret() is some(secret) {
+    old @has_records and (old @state).header() is some(header) and not header.secret.matches(secret)
   }
 
   claim terminates
@@ -83,12 +92,12 @@ pub fn Restore.finish<allowance>(take self) -> Restored<allowance> fails Refusal
   is_whole = @decoder.is_finished()
   match take @state {
     :refused(reason) => fail reason
-    :filling(Filling { meter, has_wrong_secret, kept, left_out, .. }) if is_whole => {
-      if has_wrong_secret and left_out > 0 { fail :wrong_secret }
-      Restored { meter, kept, left_out }
-    }
-    :lacking_secret if is_whole => fail :secret_needed
-    else => fail :cut_short
+    :awaiting_header => fail :cut_short
+    _ if not is_whole => fail :cut_short
+    :filling(Filling { meter, kept, left_out, .. }) => Restored { meter, kept, left_out }
+    :wrong_secret(Counting { meter, records: 0, .. }) => Restored { meter, kept: 0, left_out: 0 }
+    :wrong_secret(_) => fail :wrong_secret
+    :lacking_secret => fail :secret_needed
   }
 }
 
@@ -100,35 +109,54 @@ fn Restore.read<allowance>(edit self, bytes: [u8]) -> Size fails Refusal {
 
   (taken, item) = @decoder.read(bytes)
   if item is some(:header(header)) {
-    @state = if (@secret else header.secret.value()) is some(secret) {
-      meter = Meter<allowance>.new(@slots, secret)
-      :filling(Filling { header, meter, has_wrong_secret: not header.secret.matches(secret) })
-    } else {
-      :lacking_secret
+    @state = @state_after(header)
+    @has_records = proof_only(false)
+  } else if item is some(:entry(entry)) {
+    if edit @state is :filling(filling) {
+      filling.add(entry)
+    } else if edit @state is :wrong_secret(counting) {
+      counting.add(entry.record)
     }
-  } else if item is some(:entry(entry)) and edit @state is :filling(filling) {
-    filling.add(entry)
+
+    @has_records = proof_only(true)
   }
 
   taken
 }
 
-// A made-up save can have a right checksum, so this refuses what no meter could have saved.
+fn Restore.state_after<allowance>(self, header: Header) -> State<allowance> {
+  secret = @secret else header.secret.value() else return :lacking_secret
+  meter = Meter<allowance>.new(@slots, secret)
+  if header.secret.matches(secret) {
+    :filling(Filling { header, meter })
+  } else {
+    :wrong_secret(Counting { header, meter })
+  }
+}
+
 fn Filling.add<allowance>(edit self, entry: Entry) fails Refusal {
   claim @meter.secret == old @meter.secret
-  claim if succeeds { @has_records }
 
-  if entry.record.month < @header.month or @kept + @left_out == @header.slots() { fail :damaged }
-
-  // This comes after the test of its size, so it takes no longer than requests for those articles.
-  if entry.record.articles.size <= allowance and has_repeat(entry.record.articles) { fail :damaged }
-  @has_records = proof_only(true)
-  outcome: Outcome = if @has_wrong_secret { :one_left_out } else { @meter.restore(entry, @header) }
-  match outcome {
+  if is_made_up<allowance>(entry.record, @header, earlier: @kept + @left_out) { fail :damaged }
+  match @meter.restore(entry, @header) {
     :added => @kept += 1
     :one_left_out => @left_out += 1
     :already_there => {}
   }
+}
+
+fn Counting.add<allowance>(edit self, record: Record) fails Refusal {
+  if is_made_up<allowance>(record, @header, earlier: @records) { fail :damaged }
+  @records += 1
+}
+
+// Whether no meter could have saved this record after `earlier` others. A made-up save can have a
+// right checksum, so that doesn't rule it out.
+inline fn is_made_up<allowance>(record: Record, header: Header, earlier: Int) -> Bool {
+  if record.month < header.month or earlier == header.slots() { return true }
+
+  // The size is tested first, so that the search takes no longer than requests for those articles.
+  record.articles.size <= allowance and has_repeat(record.articles)
 }
 
 fn has_repeat(articles: [Fingerprint]) -> Bool {
@@ -139,6 +167,21 @@ fn has_repeat(articles: [Fingerprint]) -> Bool {
   false
 }
 
-// The claims above are written in terms of this definition, which is never compiled.
+// The claims above are written in terms of these definitions, which are never compiled.
 
 pub spec fn Restore.is_refused<allowance>(self) -> Bool { @state is :refused(_) }
+
+spec fn State.header<allowance>(self) -> Header? {
+  match self {
+    :filling(Filling { header, .. }) | :wrong_secret(Counting { header, .. }) => header
+    :awaiting_header | :lacking_secret | :refused(_) => none
+  }
+}
+
+// The secret of the meter that's being made.
+spec fn State.secret<allowance>(self) -> u64? {
+  match self {
+    :filling(Filling { meter, .. }) | :wrong_secret(Counting { meter, .. }) => meter.secret
+    :awaiting_header | :lacking_secret | :refused(_) => none
+  }
+}

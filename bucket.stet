@@ -45,6 +45,9 @@ pub type Bucket<allowance> {
     }
   }
 
+// The memory that those fields take. Each slot has a reader, a stamp and a row of fingerprints.
+pub inline fn bytes_per_bucket<allowance>() -> Int { slots_per_bucket * (8 + 4 + 2 * allowance) }
+
 pub fn Bucket.unused<allowance>() -> Bucket<allowance> {
   claim every reader: u64, month: Month { result.paid(reader, month).is_empty() }
 

@@ -9,6 +9,8 @@ import ./bucket { Fingerprint }
 // Where a reader may be kept. One bucket is in each half of the table, so they always differ.
 pub data Home { left: Size, right: Size }
 
+pub type Side = left | right
+
 pub spec fn Home.has(self, bucket: Size) -> Bool { bucket == @left or bucket == @right }
 
 pub fn home(secret: u64, reader: u64, bucket_count: Size) -> Home {
@@ -18,6 +20,11 @@ pub fn home(secret: u64, reader: u64, bucket_count: Size) -> Home {
   hash = mix(secret ^ reader)
   half = bucket_count / 2
   Home { left: scale(hash, half), right: half + scale(hash.rotate_left(32), half) }
+}
+
+// Which of a reader's two buckets this one would be.
+pub inline fn side_of(bucket: Size, bucket_count: Size) -> Side {
+  if bucket >= bucket_count / 2 { :right } else { :left }
 }
 
 // The reader is mixed in, so two articles that collide for one reader don't for the others.

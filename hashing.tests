@@ -5,6 +5,7 @@ test "a reader has a bucket in each half" (secret: u64, reader: u64, extra: u32)
   half = Int(extra) + 1
   buckets = home(secret, reader, 2 * half)
   expect buckets.left < half <= buckets.right < 2 * half
+  expect side_of(buckets.left, 2 * half) == :left and side_of(buckets.right, 2 * half) == :right
 }
 
 test "ids in a pattern are spread evenly over every pair of buckets" {

@@ -17,8 +17,9 @@ part saving, restoring, placing
 
 import crc { crc32 }
 import time { YearMonth }
-import ./bucket { Fingerprint, Record, Slot, slots_per_bucket }
+import ./bucket { Fingerprint, Record, Slot, bytes_per_bucket, slots_per_bucket }
 import ./hashing { Home }
+import ./position { Place, place_at, position_count, position_of }
 import ./save_format { Decoder, Entry, Header, Secret }
 import ./stamp { Month, month_number }
 import ./table { Table, touch }
@@ -52,20 +53,15 @@ pub unique type Meter<allowance> { table: Table<allowance>, secret: u64 }
     }
   }
 
-internal data Place { bucket: Size, slot: Slot }
-
-// How many slots a reader can be in.
-const choices = 2 * slots_per_bucket
-
 // Makes an empty meter, which is the only time that it allocates. `slots` is rounded up to a
 // multiple of 8, and each takes 12 + 2 * allowance bytes. Twice a month's readers is plenty. Pick
 // `secret` at random, so that readers can't predict which articles collide.
 pub fn Meter.new<allowance>(slots: Size, secret: u64) -> Meter<allowance> {
   require slots >= 1, 1 <= allowance <= max_allowance
   claim every reader: Reader, month: YearMonth { result.paid(reader, month).is_empty() }
-  claim slots <= result.table.size() * slots_per_bucket < slots + choices
+  claim slots <= result.table.size() * slots_per_bucket < slots + position_count
 
-  Meter { table: Table<allowance>.new(2 * slots.ceil_div(choices)), secret }
+  Meter { table: Table<allowance>.new(2 * slots.ceil_div(position_count)), secret }
 }
 
 // Decides whether a reader may open an article, and charges a credit if it's new to them this
@@ -199,8 +195,8 @@ internal inline fn Meter.fingerprint<allowance>(
   hashing.fingerprint(@secret, u64(reader), u64(article))
 }
 
-// The first empty slot in a reader's buckets. Slots alternate between the two in that order, which
-// sends a newcomer to the emptier one.
+// The empty slot with the lowest position in a reader's buckets. Positions alternate between the
+// two, so this sends a newcomer to the emptier one.
 inline fn Meter.vacancy<allowance>(self, home: Home, month: Month) -> Place? {
   proved require home.left < home.right < @table.size()
   claim if result is some(place) {
@@ -214,8 +210,8 @@ inline fn Meter.vacancy<allowance>(self, home: Home, month: Month) -> Place? {
   Place { bucket: if left <= right { home.left } else { home.right }, slot }
 }
 
-// The slot with the lowest rank, and among equals the first in that same order. Each slot's
-// position goes below its rank in one number, so a minimum picks it with no branch.
+// The slot with the lowest rank, and among equals the lowest position. Each slot's position goes
+// below its rank in one number, so a minimum picks it with no branch.
 inline fn Meter.lightest<allowance>(self, home: Home, month: Month) -> Place {
   proved require home.left < home.right < @table.size()
   claim result.bucket == home.left or result.bucket == home.right
@@ -227,13 +223,12 @@ inline fn Meter.lightest<allowance>(self, home: Home, month: Month) -> Place {
 
   var best = Int.max_value()
   for slot in 0..slots_per_bucket {
-    left = @table.bucket(home.left).rank(slot, month) * choices + 2 * slot
-    right = @table.bucket(home.right).rank(slot, month) * choices + 2 * slot + 1
+    left = @table.bucket(home.left).rank(slot, month) * position_count + position_of(slot, :left)
+    right = @table.bucket(home.right).rank(slot, month) * position_count + position_of(slot, :right)
     best = min(best, min(left, right))
   }
 
-  position = best % choices
-  Place { bucket: if position % 2 == 0 { home.left } else { home.right }, slot: position / 2 }
+  place_at(home, best % position_count)
 }
 
 // The claims above are written in terms of these definitions, which are never compiled.

@@ -164,6 +164,8 @@ test "a request from a later month can take a reader's slot, though others were 
 test "a slot takes 12 bytes, and 2 for each article of the allowance" {
   expect bytes_per_slot<1>() == 14 and bytes_per_slot<3>() == 18
   expect bytes_per_slot<5>() == 22 and bytes_per_slot<16>() == 44
+  expect bytes_per_bucket<1>() == slots_per_bucket * bytes_per_slot<1>()
+  expect bytes_per_bucket<16>() == slots_per_bucket * bytes_per_slot<16>()
 }
 
 fn bytes_per_slot<allowance>() -> Int {

@@ -32,11 +32,7 @@ internal fn Meter.restore<allowance>(edit self, entry: Entry, header: Header) ->
   // In a table of the same size, each record's old slot is free. Any other choice could crowd out a
   // later record, or change who loses a tie.
   if header.buckets == @table.size() {
-    own = Place {
-      bucket: if position % 2 == 0 { home.left } else { home.right },
-      slot: position / 2,
-    }
-
+    own = place_at(home, position)
     if @record_at(own, header.month) is none {
       @put(own, record)
       return :added

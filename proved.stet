@@ -2,8 +2,9 @@
 // its rule held, and is proved to return true. The package's users can't import this file.
 import time { YearMonth }
 import ./bucket { Fingerprint }
-import ./meter { Article, Meter, Place, Reader, Restore, max_allowance }
-import ./save_format { Entry, Header, Position, check_of }
+import ./meter { Article, Meter, Reader, Restore, max_allowance }
+import ./position { Place, Position }
+import ./save_format { Entry, Header, check_of }
 
 pub data Request { reader: Reader, article: Article, month: YearMonth }
 pub data Record { reader: Reader, month: YearMonth }

@@ -18,11 +18,12 @@
 //
 // A secret's check is the SipHash-2-4 of "METERSAV", whose key is the secret and eight zero bytes.
 //
-// Fingerprints and positions only mean something under hashing.stet's hashes, so those are part of
-// the format too.
+// Fingerprints and positions only mean something under hashing.stet's hashes and position.stet's
+// order, so those are part of the format too.
 import crc { crc32 }
 import siphash { siphash }
 import ./bucket { Record, slots_per_bucket }
+import ./position { Position }
 import ./stamp { Count, Month }
 
 const magic = "METERSAV"
@@ -56,9 +57,6 @@ pub fn check_of(secret: u64) -> u64 {
 pub data Header { secret: Secret, buckets: Size, month: Month }
 
 pub fn Header.slots(self) -> Int { @buckets * slots_per_bucket }
-
-// One of the eight slots that a reader can be in.
-pub type Position = Int where 0 <= it < 2 * slots_per_bucket
 
 pub data Entry { record: Record, position: Position }
 

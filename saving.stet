@@ -48,16 +48,15 @@ pub fn Meter.next_piece<allowance>(self, edit save: Save) -> List<u8>? fails Oth
   if not secret.matches(@secret) or buckets != @table.size() { fail OtherMeter {} }
   start = save.next_bucket
   if start >= @table.size() { return none }
-  bytes_per_bucket = slots_per_bucket * (12 + 2 * allowance)
-  end = min(start + bytes_per_piece.ceil_div(bytes_per_bucket), @table.size())
+  end = min(start + bytes_per_piece.ceil_div(bytes_per_bucket<allowance>()), @table.size())
 
   var piece = List<u8>()
   if start == 0 { save_format.put_header(edit piece, save.header) }
   for at in start..end {
-    side = Int(at >= @table.size() / 2)
+    side = hashing.side_of(at, @table.size())
     for slot in 0..slots_per_bucket {
       record = @record_at(Place { bucket: at, slot }, month) else continue
-      save_format.put_entry(edit piece, Entry { record, position: 2 * slot + side })
+      save_format.put_entry(edit piece, Entry { record, position: position_of(slot, side) })
     }
   }
 

@@ -134,7 +134,7 @@ fn Restore.state_after<allowance>(self, header: Header) -> State<allowance> {
   }
 }
 
-fn Filling.add<allowance>(edit self, entry: Entry) fails Refusal {
+inline fn Filling.add<allowance>(edit self, entry: Entry) fails Refusal {
   claim @meter.secret == old @meter.secret
 
   if is_made_up<allowance>(entry.record, @header, earlier: @kept + @left_out) { fail :damaged }

@@ -37,7 +37,7 @@ pub const max_allowance = stamp.max_count
 
 // A table of readers who each get `allowance` free articles a month. It's unique because a copy
 // that was made by accident would be slow, and would lose what it counted.
-pub unique type Meter<allowance> { table: Table<allowance>, secret: u64 }
+pub unique type Meter<allowance> { table: Table<allowance>, internal readonly secret: u64 }
   where table.size() >= 2 and 1 <= allowance <= max_allowance
   // No reader has a slot in both of their buckets for one month.
   claim every reader: u64, month: Month {
@@ -182,6 +182,9 @@ pub inline fn Meter.prefetch<allowance>(self, reader: Reader) {
   @table.prefetch(home.left)
   @table.prefetch(home.right)
 }
+
+// For proved.stet, which can't reach the table.
+internal fn Meter.bucket_count<allowance>(self) -> Size { @table.size() }
 
 inline fn Meter.home<allowance>(self, reader: Reader) -> Home {
   hashing.home(@secret, u64(reader), @table.size())

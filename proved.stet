@@ -1,13 +1,16 @@
-// Rules about a whole history of requests. Each function makes the real calls and returns whether
-// its rule held, and is proved to return true. The package's users can't import this file.
+// Rules that take more than one call to state: about a history of requests, a restart, the secret,
+// a refusal and a save's bytes. Each rule is a function that makes the real calls and returns
+// whether the rule held, and is proved to return true. The package's users can't import this file.
 import time { YearMonth }
 import ./bucket { Fingerprint }
 import ./meter { Article, Meter, Reader, Restore, max_allowance }
 import ./position { Place, Position }
-import ./save_format { Entry, Header, check_of }
+import ./save_format { Entry, Header, check_of, parse, put_entry, put_header }
 
 pub data Request { reader: Reader, article: Article, month: YearMonth }
-pub data Record { reader: Reader, month: YearMonth }
+
+// Says which record is meant: whose it is, and for which month.
+pub data RecordKey { reader: Reader, month: YearMonth }
 
 // After any history, a reader has at least the credits that an exact count of their articles would
 // leave, and is blocked only if they've been given their whole allowance in that month.
@@ -113,17 +116,18 @@ pub fn nobody_overspends<allowance>(
 pub fn one_record_is_lost_at_most<allowance>(
   edit free: Meter<allowance>,
   request: Request,
-  a: Record,
-  b: Record,
+  one: RecordKey,
+  other: RecordKey,
 ) -> Bool {
   claim result
 
-  own = Record { reader: request.reader, month: request.month }
-  if a == b or a == own or b == own { return true }
-  a_had = free.remaining(a.reader, a.month)
-  b_had = free.remaining(b.reader, b.month)
+  own = RecordKey { reader: request.reader, month: request.month }
+  if one == other or one == own or other == own { return true }
+  one_had = free.remaining(one.reader, one.month)
+  other_had = free.remaining(other.reader, other.month)
   _ = free.open(request.reader, request.article, request.month)
-  free.remaining(a.reader, a.month) == a_had or free.remaining(b.reader, b.month) == b_had
+  free.remaining(one.reader, one.month) == one_had
+    or free.remaining(other.reader, other.month) == other_had
 }
 
 // A slot of the old meter, and the position that the save gives it.
@@ -148,7 +152,7 @@ inline fn carry<was, allowance>(
   header: Header,
   pick: Pick,
 ) {
-  if pick.place.bucket >= from.header(header.month).buckets { return }
+  if pick.place.bucket >= from.bucket_count() { return }
   record = from.record_at(pick.place, header.month) else return
   _ = to.restore(Entry { record, position: pick.position }, header)
 }
@@ -162,12 +166,10 @@ pub fn a_restart_blocks_nobody_early<was, allowance>(trial: Trial) -> Bool {
   Request { reader, article, month } = trial.last
   var before = Meter<was>.new(trial.slots, trial.secret), given = List<Article>()
   header = header_of(before, trial)
-  secret = before.header(header.month).secret.value() else return false
-  var after = Meter<allowance>.new(trial.new_slots, secret)
+  var after = Meter<allowance>.new(trial.new_slots, before.secret)
   spec var marks: [Fingerprint] = []  // There's one for each article in `given`.
   for step in trial.steps {
-    invariant before.header(header.month).secret == :written(secret)
-    invariant after.header(header.month).secret == :written(secret)
+    invariant before.secret == trial.secret and after.secret == trial.secret
     invariant before.paid(reader, month).all_distinct(mark => mark)
     invariant after.paid(reader, month).all_distinct(mark => mark)
     invariant every mark in before.paid(reader, month) { marks.has(mark) }
@@ -205,10 +207,9 @@ pub fn a_kept_record_still_counts<was, allowance>(edit before: Meter<was>, trial
   Request { reader, article, month } = trial.last
   if not before.open(reader, article, month).is_allowed { return true }
   header = header_of(before, trial)
-  secret = before.header(header.month).secret.value() else return false
-  var after = Meter<allowance>.new(trial.new_slots, secret)
+  var after = Meter<allowance>.new(trial.new_slots, before.secret)
   for pick in trial.picks {
-    invariant after.header(header.month).secret == :written(secret)
+    invariant after.secret == before.secret
     invariant after.paid(reader, month).is_empty()
       or after.paid(reader, month) == before.paid(reader, month)
 
@@ -249,43 +250,71 @@ pub fn a_refusal_is_final<allowance>(
   true
 }
 
+// A header's bytes, taken as a Decoder takes them, give that header again.
+pub fn a_header_reads_back(header: Header) -> Bool {
+  claim result
+  claim never panics
+
+  var bytes = List<u8>()
+  put_header(edit bytes, header)
+  (part, _) = parse(:version, bytes[8..10], 0) catch _ { return false }
+  if bytes.size != 10 + part.size() { return false }
+  (next, item) = parse(part, bytes[10..], 0) catch _ { return false }
+  next is :count and item == :header(header)
+}
+
+// An entry's bytes, taken as a Decoder takes them, give that entry again.
+pub fn an_entry_reads_back(entry: Entry) -> Bool {
+  claim result
+  claim never panics
+
+  var bytes = List<u8>()
+  put_entry(edit bytes, entry)
+  (part, _) = parse(:count, bytes[..2], 0) catch _ { return false }
+  if bytes.size != 2 + part.size() { return false }
+  (next, item) = parse(part, bytes[2..], 0) catch _ { return false }
+  next is :count and item == :entry(entry)
+}
+
 // What the rules above are asked about.
 pub data Trial {
   slots: Size,
   secret: u64,
   history: List<Request>,
   last: Request,
-  a: Record,
-  b: Record,
+  // Two records that `last` mustn't both change.
+  bystander: RecordKey,
+  other_bystander: RecordKey,
   saved_for: YearMonth,
   leaves_out_secret: Bool,
-  given: u64?,
+  restore_secret: u64?,  // The secret that a restore is given, if any.
   new_slots: Size,
   steps: List<Step>,
   picks: List<Pick>,
   bytes: List<u8>,
 } where slots >= 1 and new_slots >= 1
 
-// Generic code is only proved at the allowances that it's called with, so this calls every rule and
-// every method. A new one belongs here too.
+// Generic code is only proved at the allowances that it's called with, so this calls every generic
+// rule and every method. A new one belongs here too.
 pub fn hold_at<allowance>(trial: Trial) -> Bool {
   require 1 <= allowance <= max_allowance
   claim result
 
-  Trial { slots, secret, history, last, a, b, .. } = trial
+  Trial { slots, secret, history, last, .. } = trial
   var free = Meter<allowance>.new(slots, secret)
   free.prefetch(last.reader)
   var save = free.begin_save(trial.saved_for)
   _ = free.next_piece(edit save) catch _ { none }
+  restore = Restore<allowance>.new(slots, trial.restore_secret)
   nobody_is_blocked_early<allowance>(slots, secret, history, last.reader, last.article, last.month)
     and rereading_is_free(edit free, last, history)
     and the_count_is_honest(edit free, last)
     and nobody_overspends(edit free, history, last.reader, last.month)
-    and one_record_is_lost_at_most(edit free, last, a, b)
+    and one_record_is_lost_at_most(edit free, last, trial.bystander, trial.other_bystander)
     and a_restart_blocks_nobody_early<allowance, allowance>(trial)
     and a_kept_record_still_counts<allowance, allowance>(edit free, trial)
-    and only_its_own_secret_matches<allowance>(trial, trial.given else secret)
-    and a_refusal_is_final(Restore<allowance>.new(slots, trial.given), trial.bytes, trial.bytes)
+    and only_its_own_secret_matches<allowance>(trial, trial.restore_secret else secret)
+    and a_refusal_is_final(restore, trial.bytes, trial.bytes)
 }
 
 fn hold_up_to<allowance>(trial: Trial) -> Bool {

@@ -28,7 +28,7 @@ import ./stamp { Count, Month }
 
 const magic = "METERSAV"
 
-type Version = u16 where 1 <= it <= 2
+internal type Version = u16 where 1 <= it <= 2
 
 // What a save says about its meter's secret. One that leaves it out has its check, so that a
 // restore can still tell whether it was given the right one.
@@ -141,10 +141,18 @@ pub Refusal is Shown {
 pub type Item = header(Header) | entry(Entry)
 
 // What comes next in a save.
-type Part = magic | version | header(Version) | count | entry(ArticleCount) | checksum | nothing
-type ArticleCount = Count where it >= 1
+internal type Part =
+  | magic
+  | version
+  | header(Version)
+  | count
+  | entry(ArticleCount)
+  | checksum
+  | nothing
 
-fn Part.size(self) -> Size {
+internal type ArticleCount = Count where it >= 1
+
+internal fn Part.size(self) -> Size {
   match self {
     :magic => magic.size
     :version | :count => 2
@@ -184,8 +192,9 @@ pub fn Decoder.read(edit self, bytes: [u8]) -> (Size, Item?) fails Refusal {
 // Whether the whole save has been read, and its checksum was right.
 pub fn Decoder.is_finished(self) -> Bool { @part is :nothing }
 
-// Returns the part that follows this one, and the item that this one holds.
-fn parse(part: Part, bytes: [u8], checksum: u32) -> (Part, Item?) fails Refusal {
+// Returns the part that follows this one, and the item that this one holds. proved.stet shows that
+// it reads back what was written.
+internal fn parse(part: Part, bytes: [u8], checksum: u32) -> (Part, Item?) fails Refusal {
   require bytes.size == part.size()
 
   match part {
@@ -222,28 +231,4 @@ fn parse_entry(bytes: [u8], count: ArticleCount) -> Entry? {
   }
 
   Entry { record, position: try Position.of(bytes[12]) }
-}
-
-// Whether a header's bytes, taken as a Decoder takes them, give that header again.
-pub fn header_reads_back(header: Header) -> Bool {
-  claim result
-
-  var bytes = List<u8>()
-  put_header(edit bytes, header)
-  (part, _) = parse(:version, bytes[8..10], 0) catch _ { return false }
-  if bytes.size != 10 + part.size() { return false }
-  (next, item) = parse(part, bytes[10..], 0) catch _ { return false }
-  next is :count and item == :header(header)
-}
-
-// Whether an entry's bytes, taken as a Decoder takes them, give that entry again.
-pub fn reads_back(entry: Entry) -> Bool {
-  claim result
-
-  var bytes = List<u8>()
-  put_entry(edit bytes, entry)
-  (part, _) = parse(:count, bytes[..2], 0) catch _ { return false }
-  if bytes.size != 2 + part.size() { return false }
-  (next, item) = parse(part, bytes[2..], 0) catch _ { return false }
-  next is :count and item == :entry(entry)
 }

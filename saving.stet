@@ -17,6 +17,8 @@ const bytes_per_piece = 64 * 1024
 // Begins a save of the records of a month and all later ones. It will hold the secret and readers'
 // ids, so keep it private.
 pub fn Meter.begin_save<allowance>(self, month: YearMonth) -> Save {
+  claim result.header.secret == :written(@secret)
+
   Save { header: @header(month_number(month)) }
 }
 
@@ -81,6 +83,6 @@ internal fn Meter.record_at<allowance>(self, place: Place, month: Month) -> Reco
   @table.bucket(place.bucket).record(place.slot, month)
 }
 
-internal fn Meter.header<allowance>(self, month: Month) -> Header {
+fn Meter.header<allowance>(self, month: Month) -> Header {
   Header { secret: :written(@secret), buckets: @table.size(), month }
 }

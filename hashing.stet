@@ -1,7 +1,9 @@
 // Turns a reader into two buckets, and an article into a fingerprint.
 //
-// The hash is fast rather than cryptographic. Whoever works it out can only win free articles, as
-// they could by clearing a cookie, and can't slow a request down or get anyone blocked.
+// The hash is fast rather than cryptographic, and its secret can be worked out from a save. Whoever
+// has the secret can win free articles, as they could by clearing a cookie. With a save, they can
+// also tell which articles each reader opened. They can't slow a request down or get anyone
+// blocked.
 //
 // Saves depend on these exact hashes, and later releases have to read them (save_format.stet).
 import ./bucket { Fingerprint }

@@ -114,7 +114,8 @@ pub fn put_end(edit out: List<u8>, checksum: u32) {
   out.put_le32(crc32(checksum, out))
 }
 
-// Why some bytes can't be restored. Damage can also look like any of the four before it.
+// Why some bytes can't be restored. Damage may also be reported as `not_a_save`, `unknown_version`,
+// `cut_short` or `runs_on`, but never as a missing or wrong secret.
 pub type Refusal =
   | not_a_save
   | unknown_version(u16)

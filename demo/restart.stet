@@ -4,6 +4,7 @@ import siphash { siphash }
 import time { YearMonth }
 
 const slots = 1_000_000
+const save_file: Path = "private/meter.save"
 
 fn restore_from(file: Path) -> Meter<3> {
   var restore = Restore<3>.new(slots)
@@ -31,11 +32,11 @@ fn main() {
   // ended. A lock on the save itself wouldn't do, since saving replaces that file.
   _lock = io.lock("private/meter.lock")
 
-  var free = restore_from("private/meter.save") catch reason {
+  var free = restore_from(save_file) catch reason {
     // This run will replace the save, so it goes on only if there's none that could be restored.
     has_nothing_to_lose = match reason {
       // A failing disk can say this of a file that's there, so look again.
-      io.Error { reason: :missing, .. } => io.stat("private/meter.save") is none
+      io.Error { reason: :missing, .. } => io.stat(save_file) is none
       Refusal(:not_a_save | :cut_short | :runs_on | :damaged) => true
       else => false
     }
@@ -52,5 +53,5 @@ fn main() {
     Console.print(if decision.is_allowed { "{decision.remaining} left" } else { "subscribe" })
   }
 
-  save_to("private/meter.save", free, month)
+  save_to(save_file, free, month)
 }

@@ -5,9 +5,10 @@ import server/scenarios { read_file_bytes, remove_file, run_command, set_disk_fa
 import server/scenarios { start_command, write_file }
 import ../tests/helpers { Kind, ann_and_bob, saved }
 
-const save_file = "private/meter.save"
+// This spells the path out again, since a program that moved it would lose the saves it has.
+const save_name = "private/meter.save"
 
-fn last_save() -> List<u8> { read_file_bytes(save_file) else panic("a run has saved") }
+fn last_save() -> List<u8> { read_file_bytes(save_name) else panic("a run has saved") }
 
 fn expect_stop(arguments: Str, reason: Str) {
   before = last_save()
@@ -47,13 +48,13 @@ test "it stops after any read error, and the next run carries on"
       Console = FakeStdout.new() {
   Env.arguments = ["a", "b", "c"]
   expect main() == 0
-  before = io.read(save_file)
+  before = io.read(save_name)
 
   Env.arguments = ["d"]
   Console.out.clear()
   Disk.read_at_yielding.answer_next(:failed(each(FsError.all)))
   expect main() == 1
-  expect Console.out.is_empty() and io.read(save_file) == before
+  expect Console.out.is_empty() and io.read(save_name) == before
 
   expect main() == 0
   expect Console.out == "subscribe\n".bytes
@@ -64,9 +65,9 @@ test "it stops at an unknown version, until the save is removed" with scenarios 
     _ = run_command("a b c")
     var save = last_save()
     save.store_le16(8, 3)
-    write_file(save_file, save)
+    write_file(save_name, save)
     expect_stop("d", "the save is of version 3, which this release can't read")
-    remove_file(save_file)
+    remove_file(save_name)
     expect run_command("d") == CommandResult {
       stdout: "2 left\n",
       stderr: "beginning empty: \"private/meter.save\": no such file or folder\n",
@@ -80,12 +81,12 @@ test "a save that's whole is kept, unless it was restored" (
   later_format: List<u8>,
 ) with scenarios {
   scenarios.run(main, autostart: false, () => {
-    write_file(save_file, saved(ann_and_bob(secret), kind: :without_secret))
+    write_file(save_name, saved(ann_and_bob(secret), kind: :without_secret))
     expect_stop("d", "the secret is needed, since the save leaves it out")
 
     // A later release may put anything after its version.
     if version is not 1 | 2 {
-      write_file(save_file, concat(["METERSAV", version.le_bytes(), later_format]))
+      write_file(save_name, concat(["METERSAV", version.le_bytes(), later_format]))
       expect_stop("d", "the save is of version {version}, which this release can't read")
     }
   })
@@ -94,7 +95,7 @@ test "a save that's whole is kept, unless it was restored" (
 test "it begins empty if the save is cut short" with scenarios {
   scenarios.run(main, autostart: false, () => {
     _ = run_command("soup snow")
-    write_file(save_file, "METERSAV")
+    write_file(save_name, "METERSAV")
     expect run_command("a")
       == CommandResult { stdout: "2 left\n", stderr: "beginning empty: the save is cut short\n" }
     expect run_command("b").stdout == "1 left\n"
@@ -117,7 +118,7 @@ test "a save that nothing could restore keeps nobody from reading" (kind: Kind, 
   }
 
   scenarios.run(main, autostart: false, () => {
-    write_file(save_file, save)
+    write_file(save_name, save)
     run = run_command("a")
     expect run.exit_code == 0 and run.stdout == "2 left\n"
     expect run.stderr.starts_with("beginning empty: ")
@@ -134,7 +135,7 @@ test "eight runs at once share one allowance, and one that's killed keeps nobody
     expect runs.map(run => run.stdout()).sorted()
       == ["0 left\n", "1 left\n"] + List.filled(6, Text("subscribe\n"))
 
-    set_disk_fault(:stalled(save_file))
+    set_disk_fault(:stalled(save_name))
     stuck = start_command("y")
     expect stuck.wait_for_exit(1s) is none
     stuck.signal(:kill)
@@ -151,7 +152,7 @@ test "however two runs overlap, they answer and save as one after the other woul
       "a good save" => _ = run_command("a")
       else => {
         _ = run_command("a")
-        write_file(save_file, "METERSAV")
+        write_file(save_name, "METERSAV")
       }
     }
 

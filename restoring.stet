@@ -125,6 +125,8 @@ fn Restore.read<allowance>(edit self, bytes: [u8]) -> Size fails Refusal {
 }
 
 fn Restore.state_after<allowance>(self, header: Header) -> State<allowance> {
+  claim result is :lacking_secret or result.header() == header
+
   secret = @secret else header.secret.value() else return :lacking_secret
   meter = Meter<allowance>.new(@slots, secret)
   if header.secret.matches(secret) {
@@ -146,6 +148,8 @@ inline fn Filling.add<allowance>(edit self, entry: Entry) fails Refusal {
 }
 
 fn Counting.add<allowance>(edit self, record: Record) fails Refusal {
+  claim identical(@meter, old @meter)
+
   if is_made_up<allowance>(record, @header, earlier: @records) { fail :damaged }
   @records += 1
 }

@@ -84,5 +84,7 @@ internal fn Meter.record_at<allowance>(self, place: Place, month: Month) -> Reco
 }
 
 fn Meter.header<allowance>(self, month: Month) -> Header {
+  claim result.buckets == @table.size() and result.month == month
+
   Header { secret: :written(@secret), buckets: @table.size(), month }
 }

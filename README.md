@@ -1,7 +1,8 @@
 # meter
-A Stet package that counts each anonymous reader's free articles for the month, in a table of fixed size. Rereading is free, a new month needs no sweep, and when the table is crowded it gives extra articles away rather than block anyone early.
+This Stet package is for a newspaper that lets anonymous readers open a few articles each month before it asks them to subscribe. It counts those articles in a table of fixed size. Rereading is free, a new month needs no sweep, and a crowded table gives extra articles away rather than block anyone early.
 
-Add it with `stet add PATH/TO/THIS/FOLDER news/meter`, and then:
+## Metering a request
+Add the package with `stet add PATH/TO/THIS/FOLDER news/meter`. Then make one meter, and call `open` for each request.
 
 ```stet
 import time
@@ -24,24 +25,24 @@ That prints `2 left`, `1 left`, `1 left`, `0 left` and `subscribe`. demo/main.st
 
 | Call | What it does |
 |-|-|
-| `Meter<allowance>.new(slots, secret)` | Allocates the table. The allowance is a constant from 1 to 32,767, and is meant to be a few. |
-| `open(reader, article, month)` | Returns `is_allowed` and `remaining`, and charges a credit for a new article. |
-| `remaining(reader, month)` | Returns the credits that are left, and changes nothing. |
-| `prefetch(reader)` | Starts loading the reader's buckets, ahead of an `open`. |
+| `Meter<allowance>.new(slots, secret)` | It allocates the whole table. The allowance is a constant from 1 to 32,767, and is meant to be a few. Pick the secret at random, so that readers can't predict which articles collide. |
+| `open(reader, article, month)` | It returns `is_allowed` and `remaining`, and charges a credit for a new article. |
+| `remaining(reader, month)` | It returns the credits that are left, and changes nothing. |
+| `prefetch(reader)` | It starts loading the reader's part of the table, to speed up an `open` that's coming. |
 
 To share a meter between tasks or cores, put it behind a `locked port`, as tests/sharing.tests does.
 
-## Across a restart
-A meter lives in memory. To keep its counts, or to give it more slots or another allowance, save it as bytes and restore a new one from them.
+### Choosing the number of slots
+A *record* is one reader's articles for one month. It takes one slot of 12 + 2 × allowance bytes, in either of two buckets of four slots. It has the reader's whole id, so readers never share credits, but only a 16-bit fingerprint of each article. So a new article is mistaken for a reread, and is free, about once in 65,536 tries for each article that its reader has paid for.
 
-**An ordinary save holds the secret and readers' ids, unencrypted.** Whoever reads it can pose as those readers, and work out which articles they've opened. Keep it as private as their cookies. Its checksum only catches accidents, so whoever can write it can set anyone's count.
+When both of a newcomer's buckets are full, the reader with the fewest articles is evicted. They start the month again, with a whole allowance and no free rereads. Give the meter twice as many slots as a month has readers, and that happens to under 0.001% of them. [bench/README.md](bench/README.md) has the rates for fuller tables, and the times for requests and saves.
 
-This program, which is demo/restart.stet, restores from a file at its start, and saves to it at its end.
+## Keeping the counts across a restart
+A meter lives in memory. To keep its counts, or to change its slots or allowance, save it as bytes and restore a new one from them.
 
-- It begins empty only if there's no save, or if the bytes aren't a save, are cut short, run on or are damaged.
-- If the restore fails for any other reason, such as a wrong or missing secret, a read error or an unknown version, it stops. It says why on standard error, answers no request, exits with 1 and leaves the save exactly as it was, since the right secret, another try or a later release may restore it.
-- To begin empty on purpose, remove the save while nothing is running.
-- One program at a time uses a save, since two would lose each other's counts. So a run waits until the one before it has saved or ended, and only then restores. A run that was killed keeps nobody waiting. Any other program that uses the save has to take the same lock, and private/meter.lock mustn't be removed while one is running.
+**A save isn't encrypted, so keep it as private as readers' cookies.** Whoever reads it can pose as those readers, and see how many articles each has opened in which month. An ordinary save also holds the secret, which lets them work out which articles those were. A save's checksum only catches accidents, so whoever can write it can set anyone's count.
+
+This restart program, demo/restart.stet, restores from a file at its start and saves to it at its end.
 
 ```stet
 import io
@@ -103,41 +104,38 @@ fn main() {
 }
 ```
 
+The program begins empty only if there's no save, or if the bytes aren't a save, are cut short, run on or are damaged. If the restore fails for any other reason, such as a wrong or missing secret, a read error or an unknown version, the program stops. It says why on standard error, answers no request, exits with 1 and leaves the save exactly as it was. To begin empty on purpose, remove the save while nothing is running.
+
+Two runs that used one save at once would lose each other's counts, so they take turns by the lock. Any other program that uses the save has to take the same lock, and private/meter.lock mustn't be removed while one is running.
+
 | Call | What it does |
 |-|-|
-| `begin_save(month)` | Returns a `Save` of that month's records and all later ones. |
-| `begin_save_without_secret(month)` | Returns the same, but with the secret left out. **The secret can still be worked out:** one such save can be enough if visitors can choose their ids, and two months' saves even if they can't. So it needs the same care as the secret, and a backup that mustn't give the secret away has to be encrypted. |
-| `next_piece(edit save)` | Returns the save's next bytes, which may be empty, or none once it's complete. It fails if the save was begun on a meter with another secret or size. |
-| `Restore<allowance>.new(slots)` | Begins a restore. The slots and the allowance needn't be those that were saved. |
-| `Restore<allowance>.new(slots, secret)` | Begins a restore of either kind of save, into a meter with that secret. |
-| `feed(bytes)` | Takes the save's next bytes, which may be cut anywhere. |
-| `finish()` | Returns the new `meter`, and how many records were `kept` and `left_out`. |
+| `begin_save(month)` | It begins a save of that month's records and all later ones. |
+| `next_piece(edit save)` | It returns the save's next bytes, which may be empty, or none once the save is complete. It fails if the save was begun on a meter with another secret or number of slots. |
+| `Restore<allowance>.new(slots)` | It begins a restore, into a meter with the save's own secret. |
+| `feed(bytes)` | It takes the save's next bytes, which may be cut anywhere. |
+| `finish()` | It returns the new `meter`, and how many records were `kept` and `left_out`. |
 
-`feed` and `finish` fail with a `Refusal`, which is `not_a_save`, `unknown_version`, `cut_short`, `runs_on`, `damaged`, `secret_needed` or `wrong_secret`. Only `finish` gives the last two, once it knows that the save is whole. There's then no meter, and its table is freed. A later release may add reasons, so match them with an `else`, and have that keep the save.
+A server can answer requests between pieces, so it need only lock its meter for one piece at a time. A record that lasts through the save is in it, with at least the articles that it had at the start. A record that began or was wiped meanwhile may be missing, and an article that was opened after its record was saved is forgotten.
 
-Requests may be served between pieces, so a server holds its lock for one piece at a time. A record that lasts through the save is in it, with at least the articles that it had at the start. Whatever was opened after its piece was made is forgotten.
+With the same slots and allowance, a restore keeps everyone. With other slots, it leaves out records that it has no room for. With another allowance, readers keep their articles, but a record that has more than the new allowance is left out whole. A reader who's left out starts the month again.
 
-With the same slots and allowance, everyone is kept. With other slots, a record is left out if both of its buckets are full and it's the first to give way. With a smaller allowance, a record that has more articles than that is left out whole. Those readers start the month again. NOTES.md has the details, and save_format.stet has the format.
+`feed` and `finish` fail with a `Refusal`, which is `not_a_save`, `unknown_version`, `cut_short`, `runs_on`, `damaged`, `secret_needed` or `wrong_secret`. Only `finish` gives the last two, once it knows that the save is whole. A refusal frees the new table. A later release may add reasons, so match them with an `else`, and have that keep the save.
 
-A save of either kind takes 36 bytes, and for each record 15 more and 2 an article. Here are ten million slots with an allowance of 5, where readers have opened three articles on average, or between four and five in the full table:
-
-| Records | The save | Saving to a file | One piece | Restoring | Peak memory |
-|-|-|-|-|-|-|
-| 10 | 246 bytes | 0.01 s | 2 µs | 0.1 s | 221 MB |
-| 5 million | 105 MB | 0.1 s | 30 µs | 1.1 s | 221 MB |
-| 10 million | 238 MB | 0.2 s | 35 µs | 2.2 s | 221 MB |
-
-A slower disk adds to those times. To measure your own, run `stet build bench/restart.stet -o tmp/restart`, then `tmp/restart save tmp/save 10000000 5000000`, and then the same with `restore`.
+A save takes 36 bytes, and for each record 15 more and 2 an article. save_format.stet gives its format.
 
 ### Leaving out the secret
-**Leaving the secret out doesn't keep it from whoever reads the save.** The fingerprints and the order of the records come from it by a hash that's fast rather than cryptographic.
+Any meter can also be saved with `begin_save_without_secret`. That writes an 8-byte one-way check in the secret's place, and the same records in the same pieces.
+
+**Leaving the secret out doesn't keep it from whoever reads the save.** The fingerprints and the order of the records come from the secret, by a hash that's fast rather than cryptographic.
 
 - If visitors can choose their ids, as with unsigned cookies, one such save can be enough. At a million slots, a visitor who had opened an article under about 200 ids of their choosing worked out the exact secret in half a second.
 - Even if they can't, two months' saves can be enough. At a million slots or more, that took under a minute.
+- A guess can also be tested against the check, so draw all 64 bits of the secret at random.
 
-Whoever has the secret can tell which articles were opened. So such a save needs the same care as the secret, and **a backup that mustn't give the secret away has to be encrypted.**
+Such a save therefore needs the same care as the secret, and **a backup that mustn't give the secret away has to be encrypted.**
 
-If you only need the secret not to be written in the save, keep it yourself, and hand it in at the restart. With `secret` from your key store, three calls in the program above become:
+If you only need the secret not to be written in the save, keep it yourself, and give it to the restore, whose meter then has it. With `secret` from your key store, three calls in the restart program become these.
 
 ```stet
 var save = free.begin_save_without_secret(month)
@@ -148,49 +146,27 @@ var restore = Restore<3>.new(slots, secret)
 Meter<3>.new(slots, secret)
 ```
 
-Such a save has the same records and pieces as an ordinary one, and exactly the same size, since an 8-byte check takes the secret's place. Two readers with five articles between them take 76 bytes either way. Releases from before this kind refuse it as an unknown version.
-
 | The save | No secret is given | Its own is given | Another is given |
 |-|-|-|-|
 | Ordinary | Restored | Restored | `wrong_secret` |
 | Without the secret | `secret_needed` | Restored | `wrong_secret` |
 
-So a program that's changing over needn't know which kind it has, but it has to give the secret that its meter already had. Under another, rereads would be charged and readers blocked early, so only a save with no records takes one. If your secret was drawn at random and never kept, it's the little-endian number in the eight bytes at offset 10 of an ordinary save.
+A save with no records is the exception, and takes any secret that it's given.
 
-**Such a save still isn't encrypted, and it holds readers' ids and counts.** Whoever reads it can pose as those readers, and see how many articles each has opened in which month. Keep it as private as their cookies.
-
-A guess at the secret can also be tested against the check, so draw all 64 bits at random.
-
-## Size and speed
-A reader hashes to two buckets of four slots. A slot takes 12 + 2 × allowance bytes: the reader's whole id, a stamp with the month and a count, and a 16-bit fingerprint of each article. A new article is mistaken for a reread, and so is free, about once in 65,536 tries for each article that its reader has paid for.
-
-Give it twice as many slots as a month has readers. An evicted reader starts the month again, with a whole allowance and no free rereads.
-
-| A month's readers, as a share of the slots | 50% | 75% | 90% | 100% |
-|-|-|-|-|-|
-| Readers evicted | under 0.001% | 0.4% | 3.4% | 7.6% |
-
-| Slots, with an allowance of 5 | 20,000 | 1 million | 10 million |
-|-|-|-|-|
-| A request, on one core of an AMD EPYC | 17 ns | 55 ns | 65 ns |
-| With `prefetch`, eight requests ahead | 18 ns | 25 ns | 30 ns |
-
-To measure your own, run `stet build bench/main.stet -o tmp/bench && tmp/bench 1000000`. A large table's time is mostly spent waiting for memory, so it varies with what else the machine is doing. `new` fills the whole table at once, in huge pages where the system has them.
-
-bench/newspaper.stet plays three months of a large newspaper, with 5 million readers and 20 million requests a month, answered one at a time. In 10 million slots, which take 220 MB, a request takes about 60 ns. Run it with `stet build bench/newspaper.stet -o tmp/newspaper && tmp/newspaper 10000000 5000000`.
+A program that's changing over needn't know which kind of save it has, but it has to give the secret that its meter already had. If you never kept that, it's the little-endian number in the eight bytes at offset 10 of an ordinary save. Older releases, which have only ordinary saves, refuse the other kind as an unknown version.
 
 ## What's proved
-These hold for any table size, secret and order of requests, at every allowance from 1 to 16, and at 32,767. A *record* is one reader's articles for one month.
+These rules hold for any table size, secret and order of requests, at every allowance from 1 to 16, and at 32,767.
 
 ### Requests
-- Nobody is blocked until they've been given their whole allowance of different articles in that month, and `remaining` is never below what an exact count would leave. So each month starts with every credit.
-- An article that was allowed can be reopened at no cost, until its reader loses their slot. A reread or a refusal changes nothing in the table.
-- An article whose fingerprint is new to the reader costs exactly one credit, and is refused if there's none left. Until a reader loses their slot, the articles that they're given have no more different fingerprints than the allowance.
-- A request leaves every other record as it was, except the one in the slot that a newcomer takes. So it wipes one at most, even if several tie or are from other months.
+- Nobody is blocked until they've been given their whole allowance of different articles in that month, and `remaining` is never below what an exact count would leave.
+- An article that was allowed can be reopened at no cost, until its reader loses their slot. A reread or a blocked request changes nothing in the table.
+- An article whose fingerprint is new to the reader costs exactly one credit, and is blocked if there's none left. Until a reader loses their slot, the articles that they're given have no more different fingerprints than the allowance.
+- A request leaves every other record as it was, except the one in the slot that a newcomer takes.
 - A record of the request's month, or of the next, is wiped only if both buckets are full of such records, and none of them has fewer articles.
-- A record from two or more months after the request's is wiped only if neither bucket has an empty slot, so a server whose clock is behind doesn't wipe today's readers while it has room. Of several such records the oldest goes first, and then the one with the fewest articles.
-- `open`, `remaining` and `prefetch` read only their reader's two buckets, and `open` changes only those. So nothing is swept.
-- Those three never allocate or free memory, and always finish. `Meter.new` makes the slots that were asked for, and fewer than 8 more.
+- A record from two or more months after the request's is wiped only if neither bucket has an empty slot. Of several such records the oldest goes first, and then the one with the fewest articles.
+- `open`, `remaining` and `prefetch` read only their reader's two buckets, and `open` changes only those. They never allocate or free memory, and always finish.
+- `Meter.new` makes the slots that were asked for, and fewer than 8 more.
 
 ### Crashes and refusals
 - No call panics unless memory runs out, or `Meter.new` or `Restore.new` is given no slots or an allowance that's out of range. So no bytes can crash a restore.
@@ -198,44 +174,38 @@ These hold for any table size, secret and order of requests, at every allowance 
 - A restore that has refused some bytes never gives a meter.
 
 ### Restarts
-These are proved for the step that moves one record from the old meter to a new one, of any size and with the same secret. **A whole save and restore is only tested:** that the save ends and has every record, that `feed` passes each one on, and that `finish` accepts a good save and returns a meter with the slots that you asked for.
+These are proved for the step that moves one record from the old meter to a new one, of any size and with the same secret. **A whole save and restore is only tested.**
 
-- A restart blocks nobody early: the first rule for requests holds in the new meter, whatever requests came before, during or after the save.
-- A reader who's kept has used as many credits as before, and can reread their articles at no cost. That's proved for a save with no requests between its pieces.
+- A restart blocks nobody early. The first rule for requests holds in the new meter, whatever requests came before, during or after the save.
+- If no requests came between the save's pieces, a reader who's kept has used as many credits as before, and can reread their articles at no cost.
 - A record is kept whole or not at all.
-- A record is skipped if it has more articles than the allowance, or if the new meter already has one for that reader and month. Skipping it changes nothing.
+- A record is skipped, and changes nothing, if it has more articles than the allowance, or if the new meter already has one for that reader and month.
 - Otherwise, a record is lost only if both of its buckets are full, and nothing in them would be evicted before it.
 - The bytes that are written for one record, or for the header, read back as the same values.
 
 ### The secret
-- A save that leaves out the secret has only its check in the header, beside the format's name and version, the table's size and the month. That the secret isn't written elsewhere is only tested. Nothing proves that it can't be worked out, and [it can](#leaving-out-the-secret).
-- A record is only restored into a meter that has the save's own secret or, if the save left that out, one with the same check.
-- Once a restore has taken in even one record, kept or left out, `finish` gives no meter under any other secret than that. It's only tested that `feed` passes on the save's header and every record.
-- If a restore is given a secret, the new meter has that one. It's proved that the meter gets the secret that the restore has stored, but only tested that this is the one that you passed in.
+- The header of a save that leaves out the secret has only its check, the format's name and version, the table's size and the month.
+- A record is only restored into a meter that has the save's own secret or, if the save left that out, one with the same check. Once a restore has read even one record, `finish` gives no meter under any other.
+- If a restore has stored a secret that it was given, the new meter has that one.
 
 ### Where the proofs stop
-- **Other allowances.** Stet proves generic code one size at a time. At another allowance, your own program's release proves that the package can't panic, or else refuses to build. To prove the rest at 42, say, run `slow/allowances.sh 42`. With no arguments it proves 17 to 65, and those around each larger power of two, but it isn't part of the gate.
-- **A change of allowance.** The first two rules about a restart are proved for a restore at the same allowance, and from 5 to 3 and to 8.
-- **Reads.** That proof is about calls of `touch`. The compiler keeps the list of buckets private to table.stet, but that each of its methods calls `touch` is only plain from its few lines. Comparing whole tables with `==` would go around it too.
-- **Allocation.** The compiler checks that here, for native code. It doesn't check it again in your program, or for JavaScript.
-- **The hashes.** The proofs would hold for a bad hash, even one that made every article free.
-- **The check.** The proofs would hold for a bad one, even one that gave the secret away. It's SipHash, so a wrong secret should pass about once in 2^64 tries.
-- **The caller's month and ids** are taken as given. NOTES.md says what a wrong month can do.
-
-The limits on the slots and the allowance are checked at run time, unless your program's build proves them.
+- Stet proves generic code one allowance at a time. At another allowance, your own program's release proves that the package can't panic, or else refuses to build. To prove the rest at 42, say, run `slow/allowances.sh 42`.
+- The first two rules about a restart are proved for a restore at the same allowance, and from 5 to 3 and to 8.
+- The proof about which buckets are read is about calls of `touch`. Only table.stet can reach the buckets, but you have to read its few lines to see that each method calls `touch`. Comparing whole tables with `==` would go around it too.
+- The compiler checks here that a request doesn't allocate, for native code. It doesn't check that again in your program, or for JavaScript.
+- The proofs would hold for a bad hash, even one that made every article free.
+- They would also hold for a bad check of the secret, and nothing proves that the secret stays hidden. The check is SipHash, so a wrong secret should pass about once in 2^64 tries.
+- The caller's month and ids are taken as given. NOTES.md says what a wrong month can do.
+- The limits on the slots and the allowance are checked at run time, unless your program's build proves them.
 
 ## What's only tested
-- That the hashes spread readers evenly and tell articles apart, at the rate given above, which is what keeps evictions and free articles rare.
-- That every answer matches the plain version in tests/plain.tests, down to which articles collide and who loses a tie.
-- That a program which imports the package can be released, and then spends each allowance to the last credit, which a restart from either kind of save doesn't give back. test/importer.sh tries eight allowances from 1 to 32,767.
-- That a slot takes the bytes given above.
-- That tasks which share a meter through a port get one allowance between them, and can save it meanwhile.
-- That a save holds every record that lasts through it, however its bytes are cut, and that `kept` and `left_out` are right.
-- That with the same slots and allowance everyone is kept, and later requests get the old meter's answers.
-- That bytes which are cut short, changed, too long or of another version are refused, as are made-up records that no meter could have saved.
-- That a secret which is left out isn't anywhere else in the save, that its check is SipHash's, and that the two kinds otherwise have the same pieces and restore alike.
-- That a missing or wrong secret is refused with that reason, even for a save of one record, and that damage is never taken for one.
-- That sample saves of both kinds are still written and read, byte for byte, and that a save has the sizes given above. The times and the memory were measured by hand.
-- That the program above keeps its last save through a crash, a power loss, a disk error or a full disk.
-- That it begins empty only for the reasons given above, and otherwise stops and leaves the save as it was, with or without the changes for leaving out the secret.
-- That runs of it which overlap answer and save as they would one after another, and that one which was killed keeps nobody waiting.
+- The hashes spread readers evenly and tell articles apart, at the rates given above.
+- Every answer matches the plain version in tests/plain.tests, down to collisions and ties.
+- A program that imports the package can be released, and counts correctly across a restart, at eight allowances from 1 to 32,767.
+- Tasks that share a meter get one allowance between them, and can save it meanwhile.
+- A save ends, and holds every record that lasts through it. `feed` passes on its header and every record, and `finish` accepts it, with the slots that you asked for and the right `kept` and `left_out`.
+- With the same slots and allowance, a restored meter gives the old one's answers.
+- Bad bytes, impossible records and a missing or wrong secret are refused, and accidental damage is never blamed on the secret.
+- A restore stores the very secret that you give it. One that's left out of a save isn't written anywhere else in it, its check is SipHash's, and the two kinds otherwise restore alike.
+- Sample saves of both kinds are still written and read, byte for byte, and slots and saves have the sizes given above.
+- Both example programs do what this page says, and the second does so with or without the changes for leaving out the secret. It keeps its last save through a crash, a power loss, a disk error or a full disk, and a run that was killed keeps nobody waiting.

@@ -14,46 +14,38 @@ None.
 8. If my record is kept in a restore, its articles are still free to reread, and still count against my allowance.
 9. No bytes, however damaged or made up, can crash the program that restores them.
 10. Saving changes no answer, and neither saving nor restoring needs a second copy of the table, or the whole save in memory.
-11. A save reads the same on any machine, and in every later release. It holds fingerprints, so the hashes that make them are part of its format.
+11. A save reads the same on any machine and in every later release, so the ones that I already have still restore as they did. The hashes that make its fingerprints are part of its format.
 12. If I ask for the secret to be left out, it isn't written in the save.
-13. The saves that I already have still restore as they did.
+13. A save of either kind that has any record is never restored under another secret. Its fingerprints would mean nothing there, and leaving the records out would quietly reset everyone.
 14. README.md's restart program never replaces a save that the right secret, a later release or another try could have restored.
 15. However that program's runs overlap, I get no more articles than if they had run one after another.
-16. A save that has any record is never restored under another secret.
 
 ## Other rules
-### Requests
-- An evicted reader loses their free rereads. They start the month again with every credit, and an article from before the eviction costs one of those, or is blocked once they're spent.
-- Readers never share credits. Only articles are fingerprinted, and a slot keeps its reader's whole 64-bit id.
-- A reread or a blocked request changes nothing, and a blocked article isn't remembered.
-- A newcomer always gets a slot, even if everyone in both buckets has read more. Among equals, the slot's position decides who gives way, and not its age.
+### Evictions
+- A newcomer always gets a slot, even if everyone in both buckets has read more.
+- Among equals, the slot's position decides who gives way, and not its age.
 
 ### Wrong months
-- A request is counted in the month that it names. One that arrives late across midnight doesn't spend the new month's credits, and resets them only as any newcomer may, by an eviction from full buckets. If its own month's slot has been reused by then, it starts that month again.
-- Only an earlier month's slots are empty. In full buckets, records from after next month give way first: the oldest, and among those the one with the fewest articles. Next month's are weighed like this month's. So in full buckets, a request that's two or more months behind can wipe a reader of today, and spare a lighter record of its own month or the next.
-- A request that's dated ahead may take this month's slot, though others were never used. It wipes one record at most, and that reader starts the month again.
-- Such a request spends its own month's credits, if its record lasts until then. Many such records also spread newcomers less evenly until they're replaced, so that up to about 0.1% of readers are evicted from a table that's half full.
+The meter has no clock, so it counts each request in the month that the request names. It also judges the slots by that month, and a newcomer takes the first of these that either bucket has:
 
-### Saving
-- A save holds the records of the month that it names and all later ones. Its size follows those records, and not the slots.
-- It holds the secret too, unless the caller asks to leave that out. It then has a one-way check of the secret in its place, and the same records in the same pieces. Any meter can be saved either way.
-- Requests may be served between its pieces. A record that lasts through the whole save is in it, with at least the articles that it had at the start. One that began or was wiped meanwhile may be missing.
-- A save fails if it's continued on a meter with another secret or number of slots.
+1. An empty slot, which is one that was never used, or whose record is from an earlier month.
+2. A record from two or more months later. The oldest goes first, and then the one with the fewest articles.
+3. The record with the fewest articles, from the request's own month or the next.
+
+This is what follows when a request names the wrong month:
+
+- **One month behind,** as when it arrives just after midnight. It spends the old month's credits, and none of the new month's. If the reader's old record is gone by then, they start the old month again. It can evict one of today's readers only from full buckets, as any newcomer can.
+- **Two or more months behind.** Today's records are in the second group. So in full buckets it can wipe one of today's readers, even though a record of its own month or the next has fewer articles.
+- **Ahead.** Today's slots look empty, so it may wipe one of today's readers even though other slots were never used. It spends the later month's credits, which are still gone when that month comes if its record has lasted. Many such records spread newcomers less evenly until they're replaced, so up to about 0.1% of readers are evicted from a table that's half full.
 
 ### Restoring
-- A restore of either kind of save may be given a secret, which the new meter then has. With none, it takes the save's own, and a save that left that out is refused because the secret is needed.
-- Given another secret than its own, a save of either kind is refused, unless it has no records. Fingerprints only mean something under their own secret, and leaving the records out would quietly reset everyone. For a save that left the secret out, that goes by its 64-bit check.
-- The secret is judged last, by `finish`. So a save that's damaged or cut short is refused for that, and never blamed on the secret.
-- With the same slots and allowance, everyone is kept. If no request came between the pieces, every request in the named month or after gets the old meter's answer. Slots are the same if they round up to the same multiple of 8.
-- With other slots, a record is left out for room only if both of its own buckets are full, so one that gives way first tries its other bucket. The order of eviction in the named month decides who gives way. In a tie, it's the record that's looking for a slot.
-- With another allowance, readers keep their articles. A record with more than the new allowance is left out whole, and displaces nobody.
-- A reader who's left out starts the month again, as after an eviction.
+- Two numbers of slots are the same if they round up to the same multiple of 8.
+- A restored meter gives the old one's answers for the save's month and later ones, if its slots and allowance are the same and no request came between the pieces.
+- With other slots, a record that gives way tries its other bucket before it's left out. The order of eviction in the save's month decides who gives way. In a tie, it's the record that's looking for a slot.
 - A reader who was evicted and came back during the save may have two records in it for one month. If the first is still in the table when the second is read, the second is skipped, and counts as neither kept nor left out.
-- Bytes that aren't a save, are of an unknown version, are cut short, run on past the end or are damaged are refused with that reason. Once refused, a restore stays refused, and gives no meter.
-- A later release may add reasons for refusing a save, so a program that matches them with no `else` may need another arm before it builds.
-- The checksum only catches accidents. A made-up save with a right checksum is believed, unless it has a number that's out of range, more records than its table had slots, a record from before its month, or one that fits the allowance and lists a fingerprint twice.
+- A made-up save with a right checksum is believed, unless it has a number that's out of range, more records than its table had slots, a record from before its month, or one that fits the allowance and lists a fingerprint twice. The last three aren't looked for in a save that's refused because its secret is needed.
 
 ### README.md's restart program
-- A run waits with no time limit, and says what it's waiting for after 10 s. Runs that are waiting go in no set order.
+- A run waits for the lock with no time limit, and says what it's waiting for after 10 s. Runs that are waiting go in no set order.
 - A run that can't take the lock, for any reason but that it's held, stops without reading the save.
 - A run answers before it saves. So if it's killed or can't save, the articles that it gave aren't counted.
